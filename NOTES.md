@@ -1,0 +1,21 @@
+# Notes
+
+## Open questions
+- **What is a gap of the constellation as a whole?** Taken as a time when *no* site has a satellite
+  in view, since SPEC.md merges the sites' windows into these gaps. The other reading is a time when
+  *some* site has none. Each site's own gaps answer that.
+- **Can the constellation have a gap while a site is unknown?** Taken as no, since that site may
+  have had a satellite in view. The times that no other site covers are listed as unknown, with
+  their lengths, so one failed calculator turns all of the constellation's gaps into unknown time.
+- **Who supplies the calculator, and what format do the elements have?** SPEC.md doesn't say. The
+  program has a calculator of its own, which reads Keplerian elements from CSV, since a planned
+  constellation has no TLEs yet. An operator can name another, which may read any format.
+
+## Rules that must always hold
+1. A site's merged windows are sorted and disjoint, and two that touch are joined.
+2. Merging neither loses nor invents a second of visibility inside the span, and keeps none outside.
+3. A site's windows and gaps cover the span exactly, with no overlap.
+4. A site whose calculator was killed or crashed is unknown for the whole span, whatever it printed.
+5. Unknown time is never counted as a gap, for a site or for the constellation.
+6. No gap is longer than the one that's reported as the longest.
+7. A calculator that hangs or misbehaves costs only its own site, and doesn't outlive the sweep.
