@@ -1,0 +1,106 @@
+// Half-open windows of whole seconds: merging them, and finding what they leave out of a span.
+
+// Seconds since 1970 in UTC, within the years 0 to 9999, which RFC 3339 can write.
+pub type Second = Int where -62_167_219_200 <= it <= 253_402_300_799
+
+// The seconds from `start` up to, but not including, `end`. A calculator's window may be empty, or
+// reach any distance outside the span.
+pub data Window { start: Int, end: Int }
+
+// The planning span, which is half-open too.
+pub data Span { start: Second, end: Second } where start < end
+
+pub fn Window.length(self) -> Int { @end - @start }
+pub fn Span.length(self) -> Int { @end - @start }
+
+pub spec fn in_span(span: Span, second: Int) -> Bool { span.start <= second < span.end }
+
+pub spec fn covers(windows: [Window], second: Int) -> Bool {
+  any window in windows { window.start <= second < window.end }
+}
+
+// Each window is inside the span and isn't empty, and at least a second separates it from the next.
+pub spec fn is_merged(windows: [Window], span: Span) -> Bool {
+  (every window in windows { span.start <= window.start < window.end <= span.end })
+    and every i in 0..windows.size {
+      every j in i + 1..windows.size { windows[i].end < windows[j].start }
+    }
+}
+
+// Clips the windows to the span, sorts them, and joins those that overlap or touch.
+pub fn merge(windows: [Window], span: Span) -> List<Window> {
+  claim is_merged(result, span)
+  claim every second: Int {
+    covers(result, second) == (in_span(span, second) and covers(windows, second))
+  }
+
+  var sorted = copy windows
+  sorted.sort_by_int(window => window.start)
+
+  var merged = List<Window>()
+  for at, window in sorted {
+    invariant is_merged(merged, span)
+    invariant every second: Int {
+      covers(merged, second) == (in_span(span, second) and covers(sorted[..at], second))
+    }
+
+    invariant if at < sorted.size and merged.size > 0 {
+      merged[merged.size - 1].start <= max(sorted[at].start, span.start)
+    }
+
+    clipped = Window { start: max(window.start, span.start), end: min(window.end, span.end) }
+    if clipped.start < clipped.end { append_or_join(edit merged, clipped) }
+  }
+
+  merged
+}
+
+// Adds a window that starts no earlier than the last of `merged`.
+fn append_or_join(edit merged: List<Window>, window: Window) {
+  proved require if merged.last() is some(last) { last.start <= window.start }
+  claim every second: Int {
+    covers(merged, second) == (covers(old merged, second) or window.start <= second < window.end)
+  }
+
+  spec before = merged
+  if edit merged.last() is some(last) and window.start <= last.end {
+    last.end = max(last.end, window.end)
+  } else {
+    merged.push(window)
+  }
+
+  prove every i in 0..before.size {
+    merged[i].start == before[i].start and merged[i].end >= before[i].end
+  }
+
+  prove merged[merged.size - 1].start <= window.start and window.end <= merged[merged.size - 1].end
+}
+
+// Returns the parts of the span that merged windows leave out.
+pub fn uncovered(merged: [Window], span: Span) -> List<Window> {
+  proved require is_merged(merged, span)
+  claim is_merged(result, span)
+  claim every second: Int {
+    covers(result, second) == (in_span(span, second) and not covers(merged, second))
+  }
+
+  var rest = List<Window>(), start: Int = span.start
+  for window in merged {
+    if start < window.start { rest.push(Window { start, end: window.start }) }
+    start = window.end
+  }
+
+  if start < span.end { rest.push(Window { start, end: span.end }) }
+  rest
+}
+
+// Returns the longest of the windows, and the first of those if several tie.
+pub fn longest(windows: [Window]) -> Window? {
+  claim (result is none) == windows.is_empty()
+  claim if result is some(chosen) {
+    windows.has(chosen)
+      and every other in windows { other.end - other.start <= chosen.end - chosen.start }
+  }
+
+  windows.max_by(window => window.length())
+}
