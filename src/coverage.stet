@@ -1,0 +1,84 @@
+// Decides which seconds of the span are covered, which are gaps and which are unknown.
+import ./windows { Span, Window, covers, in_span, is_merged, merge, uncovered }
+
+// What came of one site's calculator. An unknown site keeps none of the windows that it printed.
+pub type Outcome = known(List<Window>) | unknown
+
+pub type Timeline {
+  pub readonly span: Span,
+  pub readonly covered: List<Window>,
+  pub readonly gaps: List<Window>,
+  pub readonly unknown: List<Window>,
+}
+  claim is_merged(@covered, @span) and is_merged(@gaps, @span) and is_merged(@unknown, @span)
+  // The three lists cover the span exactly, with no overlap.
+  claim every second: Int {
+    in_span(@span, second)
+      == (covers(@covered, second) or covers(@gaps, second) or covers(@unknown, second))
+  }
+  claim every second: Int {
+    not (covers(@covered, second) and covers(@gaps, second))
+      and not (covers(@covered, second) and covers(@unknown, second))
+      and not (covers(@gaps, second) and covers(@unknown, second))
+  }
+
+pub spec fn sees_a_satellite(site: Outcome, second: Int) -> Bool {
+  site is :known(printed) and covers(printed, second)
+}
+
+pub spec fn sees_nothing(site: Outcome, second: Int) -> Bool {
+  site is :known(printed) and not covers(printed, second)
+}
+
+pub fn of_site(site: Outcome, span: Span) -> Timeline {
+  claim result.span == span
+  claim every second in span.start..span.end {
+    covers(result.covered, second) == sees_a_satellite(site, second)
+      and covers(result.gaps, second) == sees_nothing(site, second)
+      and covers(result.unknown, second) == (site is :unknown)
+  }
+
+  // An operator is never sent after a gap that a failed calculator made up.
+  claim if site is :unknown { result.gaps.is_empty() }
+
+  match site {
+    :known(printed) => divide(span, printed, is_complete: true)
+    :unknown => divide(span, [], is_complete: false)
+  }
+}
+
+// The constellation has a gap only when every site is known to have no satellite in view.
+pub fn of_constellation(sites: [Outcome], span: Span) -> Timeline {
+  claim result.span == span
+  claim every second in span.start..span.end {
+    covers(result.covered, second) == any site in sites { sees_a_satellite(site, second) }
+  }
+
+  claim every second in span.start..span.end {
+    covers(result.gaps, second) == every site in sites { sees_nothing(site, second) }
+  }
+
+  claim if sites.any(site => site is :unknown) { result.gaps.is_empty() }
+
+  var seen = List<Window>()
+  for at, site in sites {
+    invariant every second: Int {
+      covers(seen, second) == any done in sites[..at] { sees_a_satellite(done, second) }
+    }
+
+    if site is :known(printed) { seen.extend(printed) }
+  }
+
+  divide(span, seen, is_complete: sites.all(site => site is :known(_)))
+}
+
+// The time that `seen` leaves out is a gap only if no windows are missing from it.
+fn divide(span: Span, seen: [Window], is_complete: Bool) -> Timeline {
+  covered = merge(seen, span)
+  rest = uncovered(covered, span)
+  if is_complete {
+    Timeline { span, covered, gaps: rest, unknown: [] }
+  } else {
+    Timeline { span, covered, gaps: [], unknown: rest }
+  }
+}
