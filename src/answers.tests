@@ -1,0 +1,63 @@
+const span = Span { start: 0, end: 100 }
+
+fn ended(status: exec.ExitStatus) -> exec.RunResult { exec.RunResult { status, complete: true } }
+
+fn answer_of(chunks: [Str], ending: exec.RunResult) -> Answer {
+  var answer = Answer.new(span)
+  for chunk in chunks { answer.add_output(copy chunk.bytes) }
+  answer.finish(ending)
+  answer
+}
+
+test "output may be split anywhere, and its last line needs no ending" {
+  output = "30 40\r\n\n -5\t10 \n50 50\n10 20"
+  at = each(0..=output.size)
+  answer = answer_of([output[..at], output[at..]], ended(:exited(0)))
+  expect answer.outcome(ended(:exited(0))) is :known(printed)
+    and merge(printed, span) == [Window { start: 0, end: 20 }, Window { start: 30, end: 40 }]
+}
+
+test "a clean end with no output means that nothing was in view" {
+  expect answer_of([], ended(:exited(0))).outcome(ended(:exited(0))) == :known([])
+}
+
+test "a calculator that fails is unknown, and its half-written line isn't blamed" {
+  (ending, problem): (exec.RunResult, Problem) = each(
+    (ended(:exited(3)), Problem.crashed(3)),
+    (ended(:killed(11)), Problem.killed(11)),
+    (ended(:timed_out), Problem.timed_out),
+    (ended(:failed(:missing)), Problem.failed(:missing)),
+  )
+  answer = answer_of(["0 100\n12"], ending)
+  expect answer.outcome(ending) == :unknown and answer.problem(ending) == problem
+}
+
+test "output that wasn't read to its end isn't believed" {
+  ending = exec.RunResult { status: :exited(0), complete: false }
+  expect answer_of(["0 100\n"], ending).problem(ending) == :unfinished
+}
+
+test "one line that isn't a window spoils the answer" {
+  long = "1{" ".repeat(2000)}2"
+  line = each("7", "1 2 3", "9 8", "1.5 2", "one two", "0 99999999999999999999", long[..])
+  answer = answer_of(["0 1\n{line}\n2 3\n"], ended(:exited(0)))
+  expect answer.problem(ended(:exited(0))) == :bad_line(2)
+  expect answer.outcome(ended(:exited(0))) == :unknown
+}
+
+test "endless output and errors take bounded memory" {
+  var answer = Answer.new(span)
+  for _ in 0..1000 {
+    answer.add_output(copy "1 2\n5 6\n".bytes)
+    answer.add_error("again\n")
+  }
+
+  expect answer.windows.size <= 4 and answer.error_tail.size == kept_error_bytes
+}
+
+test "any bytes at all can be read" (chunks: List<List<u8>>) {
+  var answer = Answer.new(span)
+  for chunk in chunks { answer.add_output(chunk) }
+  answer.finish(ended(:exited(0)))
+  expect (answer.outcome(ended(:exited(0))) == :unknown) == answer.is_spoiled()
+}
