@@ -22,7 +22,8 @@ pub type Problem =
   | failed(system.FsError)
 
 pub Problem is Shown {
-  fn text(self) -> LogLine {
+  // This is a Text so that the log quotes it as one field.
+  fn text(self) -> Text {
     match self {
       :timed_out => "killed at its time limit"
       :killed(signal) => "killed by signal {signal}"

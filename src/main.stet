@@ -1,16 +1,33 @@
-// sweep visibility --site NAME --latitude DEGREES ...
+// The command line. `sweep run` makes the report, and starts `sweep visibility` for each site.
 import cli
 import io
+import unix
 import ./orbits
+import ./report
+import ./runner { Plan }
 import ./sites { Site }
 import ./visibility
 import ./windows { Second, Span }
 
 // Finds the times when ground sites have no satellite in view.
-type Command =
+type Action =
+  | run(sites: cli.File, elements: cli.File, RunOptions)  // report the gaps
   | visibility(VisibilityOptions)  // print one site's windows, given elements on standard input
 
-Command is cli.Cli
+Action is cli.Cli
+
+data RunOptions {
+  start: WholeSecond,        // when the span starts, such as 2027-01-07T00:00:00Z
+  end: WholeSecond,          // when it ends
+  timeout: TimeLimit = 1m,   // the time limit for each site's calculator
+  jobs: runner.Jobs?,        // how many calculators to run at once (default: one for each CPU)
+  calculator: cli.Setting?,  // a program to run in place of `sweep visibility`
+} where start < end, "--end has to be after --start"
+
+RunOptions is cli.Cli { calculator as "--calculator PROGRAM" }
+
+type WholeSecond = Moment where it.micros() % 1_000_000 == 0, "must be a whole second"
+type TimeLimit = Duration where it > 0s, "must be more than 0s"
 
 data VisibilityOptions {
   site: sites.Name,                // the site's name
@@ -21,8 +38,43 @@ data VisibilityOptions {
   end: Second,                     // the first second after the span
 } where start < end, "--end has to be after --start"
 
+const some_sites_unknown: u8 = 1
 const bad_input: u8 = 2
 const output_lost: u8 = 3
+
+fn run_sweep(sites_file: cli.File, elements_file: cli.File, options: RunOptions) -> u8 {
+  ground_sites = sites.parse(io.read_text(sites_file.path())) catch e {
+    return io.report(bad_input, "sweep: the sites: {e}")
+  }
+
+  elements = read_elements(elements_file, options) catch e {
+    return io.report(bad_input, "sweep: the elements: {e}")
+  }
+
+  plan = Plan {
+    sites: ground_sites,
+    elements,
+    span: Span { start: options.start.seconds(), end: options.end.seconds() },
+    calculator: options.calculator,
+    jobs: options.jobs else Process.cpu_count(),
+    time_limit: options.timeout,
+  }
+
+  outcomes = runner.run(plan)
+  io.write_stdout(report.render(plan.sites, outcomes, plan.span)) catch e {
+    return io.report(output_lost, "sweep: the output is incomplete: {e}")
+  }
+
+  if outcomes.has(:unknown) { some_sites_unknown } else { 0 }
+}
+
+// A mistake that would crash every built-in calculator is reported once, before any starts. An
+// operator's own calculator may read any format.
+fn read_elements(file: cli.File, options: RunOptions) -> List<u8> {
+  elements = io.read(file.path())
+  if options.calculator is none { _ = orbits.parse(elements.utf8_lossy()) }
+  elements
+}
 
 fn print_windows(options: VisibilityOptions) -> u8 {
   VisibilityOptions { site: name, latitude, longitude, min_elevation, start, end } = options
@@ -45,8 +97,9 @@ fn print_windows(options: VisibilityOptions) -> u8 {
 }
 
 fn main() -> u8 {
-  command = cli.read<Command>("sweep") catch e { return cli.report(e) }
-  match command {
+  action = cli.read<Action>("sweep") catch e { return cli.report(e) }
+  match action {
+    :run(sites_file, elements_file, options) => run_sweep(sites_file, elements_file, options)
     :visibility(options) => print_windows(options)
   }
 }

@@ -1,0 +1,102 @@
+// Runs one calculator for each site, several at a time, and logs those that fail.
+import children { Children }
+import cli
+import exec { any_argument }
+import logging
+import ./answers { Answer }
+import ./coverage { Outcome }
+import ./sites { Site }
+import ./windows { Span }
+
+pub type Jobs = Int where it >= 1, "must be at least 1"
+
+pub data Plan {
+  sites: List<Site>,
+  // The file is read once and piped to each calculator, so that all of them see the same orbits.
+  elements: List<u8>,
+  span: Span,
+  calculator: cli.Setting?,  // none for the built-in one
+  jobs: Jobs,
+  time_limit: Duration,
+}
+
+// Returns each site's outcome, in the order of the sites. A child's key is its site's index.
+pub fn run(plan: Plan) -> List<Outcome> {
+  claim result.size == plan.sites.size
+
+  var outcomes = List.filled(plan.sites.size, Outcome.unknown)
+  var calculators = Children<Int>.new(max_queued_bytes: plan.elements.size)
+  var running = Map<Int, Answer>(), next_site = 0
+
+  while next_site < plan.sites.size or not running.is_empty() {
+    // A time limit counts from the start, so a site loses nothing by waiting for its turn.
+    while next_site < plan.sites.size and running.size < plan.jobs {
+      start(edit calculators, next_site, plan)
+      running[next_site] = Answer.new(plan.span)
+      next_site += 1
+    }
+
+    calculators.wait()
+    while calculators.next() is some(event) {
+      match take event {
+        :output(index, chunk) => {
+          edit answer = running[index]
+          answer.add_output(chunk)
+          if answer.is_spoiled() { calculators.stop(index) }
+        }
+        :error(index, chunk) => running[index].add_error(chunk)
+        :writable(_) => {}
+        :exited(index, ending) => {
+          answer = running.swap_remove(index) else panic("a child exits only once")
+          outcomes[index] = conclude(plan.sites[index], answer, ending)
+        }
+      }
+    }
+  }
+
+  outcomes
+}
+
+fn start(edit calculators: Children<Int>, index: Int, plan: Plan) {
+  options = exec.Start {
+    input: :pipe,
+    output: :pipe,
+    error: :pipe,
+    group: :tree(0s),  // Whatever a calculator starts is killed along with it.
+    input_permit: exec.any_input(),
+  }
+
+  started = exec.start(command_for(plan.sites[index], plan), options)
+  if not calculators.add(index, started, plan.time_limit) { panic("a site is started only once") }
+
+  // A calculator that didn't start takes no input, and is reported when it exits.
+  if calculators.send(index, plan.elements) is :full { panic("the queue has room for the file") }
+  calculators.close(index)
+}
+
+fn command_for(site: Site, plan: Plan) -> Command {
+  name = any_argument(site.name)
+  latitude = any_argument(site.latitude.without_exponent())
+  longitude = any_argument(site.longitude.without_exponent())
+  elevation = any_argument(site.min_elevation.without_exponent())
+  (start, end) = (plan.span.start, plan.span.end)
+
+  if plan.calculator is some(program) {
+    "{program.setting()} --site={name} --latitude={latitude} --longitude={longitude} --min-elevation={elevation} --start={start} --end={end}"
+  } else {
+    "/proc/self/exe visibility --site={name} --latitude={latitude} --longitude={longitude} --min-elevation={elevation} --start={start} --end={end}"
+  }
+}
+
+fn conclude(site: Site, take unfinished: Answer, ending: exec.RunResult) -> Outcome {
+  var answer = unfinished
+  answer.finish(ending)
+  if answer.problem(ending) is some(problem) {
+    var fields: List<(LogLine, LogLine)> = [("site", "{site.name}"), ("calculator", "{problem}")]
+    errors = answer.error_text()
+    if not errors.is_empty() { fields.push(("stderr", "{errors}")) }
+    logging.warn("site marked unknown", fields)
+  }
+
+  answer.outcome(ending)
+}
