@@ -26,7 +26,10 @@ data RunOptions {
 
 RunOptions is cli.Cli { calculator as "--calculator PROGRAM" }
 
-type WholeSecond = Moment where it.micros() % 1_000_000 == 0, "must be a whole second"
+type WholeSecond = Moment
+  where it.micros() % 1_000_000 == 0, "must be a whole second",
+    Second.of(it.seconds()) is not none, "must be in the years 0 to 9999, in UTC"
+
 type TimeLimit = Duration where it > 0s, "must be more than 0s"
 
 data VisibilityOptions {

@@ -151,6 +151,8 @@ test "bad options and files are refused before any calculator starts" {
   with_three_sites(() => {
     expect refusal("{first_minute} --end 1970-01-01T00:00:00Z").contains("after --start")
     expect refusal("{first_minute} --end 1970-01-01T00:00:09.5Z").contains("whole second")
+    expect refusal("{first_minute} --start 0000-01-01T00:00:00+01:00").contains("years 0 to 9999")
+    expect refusal("{first_minute} --end 9999-12-31T23:59:60Z").contains("years 0 to 9999")
     expect refusal("{first_minute} --jobs 0").contains("at least 1")
     expect refusal("{first_minute} --timeout 0s").contains("more than 0s")
     expect refusal(first_minute.replace("elements", "lost")).contains("no such file")
