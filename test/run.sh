@@ -13,3 +13,81 @@ diff - out <<END
 946728000 946728269
 946733568 946734000
 END
+
+# The site's name says how this calculator behaves.
+cat > calculator <<'END'
+#!/bin/sh
+case ${1#--site=} in
+  reads)    test "$(wc -c)" -eq 3000000 && echo 0 20 ;;
+  -ignores) echo 20 30 ;;
+  crashes)  echo 0 60; echo 'no license' >&2; exit 7 ;;
+  killed)   echo 0 60; kill -KILL $$ ;;
+  hangs)    echo 0 60; trap '' TERM; sleep 60 & echo $! > sleeper; wait ;;
+  floods)   yes '0 60' ;;
+  babbles)  cat /dev/zero ;;
+  abandons) (sleep 60; echo 0 60) & ;;
+esac
+END
+chmod +x calculator
+head -c 3000000 /dev/zero > large  # This is more than a pipe holds.
+
+write_sites() {
+  echo name,latitude,longitude,min_elevation > sites.csv
+  printf '%s,0,0,0\n' "$@" >> sites.csv
+}
+
+expect_sleeper_gone() {
+  for _ in $(seq 100); do
+    kill -0 "$(cat sleeper)" 2> /dev/null || return 0
+    sleep 0.1
+  done
+
+  echo "a calculator's child outlived the sweep"
+  exit 1
+}
+
+sweep="run sites.csv large --start 1970-01-01T00:00:00Z --end 1970-01-01T00:01:00Z"
+sweep="$sweep --calculator ./calculator --jobs 8"
+
+write_sites reads -ignores crashes killed hangs floods babbles abandons
+code=0
+"$PROGRAM" $sweep --timeout 5s > out 2> err || code=$?
+test "$code" -eq 1
+expect_sleeper_gone
+
+grep -E '^(Site|Constellation)' out > summaries
+diff - summaries <<END
+Site reads: 1 gap, 40 s in all
+Site -ignores: 2 gaps, 50 s in all
+Site crashes: unknown for the whole span
+Site killed: unknown for the whole span
+Site hangs: unknown for the whole span
+Site floods: unknown for the whole span
+Site babbles: unknown for the whole span
+Site abandons: unknown for the whole span
+Constellation: unknown for 30 s, and covered for the rest
+END
+
+# The runtime adds a line of its own about the process that was abandoned.
+grep -v '^Exec: ' err | sort > log
+diff - log <<END
+warn: site marked unknown site="abandons" calculator="ended before all of its work was done"
+warn: site marked unknown site="babbles" calculator="line 1 of its output isn't a window"
+warn: site marked unknown site="crashes" calculator="crashed with exit code 7" stderr="no license"
+warn: site marked unknown site="floods" calculator="killed at its time limit"
+warn: site marked unknown site="hangs" calculator="killed at its time limit"
+warn: site marked unknown site="killed" calculator="killed by signal 9"
+END
+
+# A sweep that's ended by a signal prints no report, and takes its calculators with it.
+write_sites hangs
+for signal in TERM KILL; do
+  rm sleeper
+  "$PROGRAM" $sweep > out &
+  for _ in $(seq 100); do test -s sleeper || sleep 0.1; done
+  test -s sleeper
+  kill -$signal $!
+  wait $! 2> /dev/null || true
+  expect_sleeper_gone
+  test ! -s out
+done
