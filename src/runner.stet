@@ -3,6 +3,7 @@ import children { Children }
 import cli
 import exec { any_argument }
 import logging
+import tasks
 import ./answers { Answer }
 import ./coverage { Outcome }
 import ./sites { Site }
@@ -30,13 +31,18 @@ pub fn run(plan: Plan) -> List<Outcome> {
 
   while next_site < plan.sites.size or not running.is_empty() {
     // A time limit counts from the start, so a site loses nothing by waiting for its turn.
-    while next_site < plan.sites.size and running.size < plan.jobs {
+    if next_site < plan.sites.size and running.size < plan.jobs {
       start(edit calculators, next_site, plan)
       running[next_site] = Answer.new(plan.span)
       next_site += 1
+
+      // Input is only written during a wait. Without this one, a calculator's time would run out
+      // while a long list of others was being started.
+      tasks.limit_waits(0s, () => calculators.wait())
+    } else {
+      calculators.wait()
     }
 
-    calculators.wait()
     while calculators.next() is some(event) {
       match take event {
         :output(index, chunk) => {

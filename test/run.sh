@@ -26,6 +26,8 @@ case ${1#--site=} in
   floods)   yes '0 60' ;;
   babbles)  cat /dev/zero ;;
   abandons) (sleep 60; echo 0 60) & ;;
+  first)    head -c 1 > /dev/null; test ! -e last-started ;;
+  last)     touch last-started ;;
 esac
 END
 chmod +x calculator
@@ -46,12 +48,11 @@ expect_sleeper_gone() {
   exit 1
 }
 
-sweep="run sites.csv large --start 1970-01-01T00:00:00Z --end 1970-01-01T00:01:00Z"
-sweep="$sweep --calculator ./calculator --jobs 8"
+options="--start 1970-01-01T00:00:00Z --end 1970-01-01T00:01:00Z --calculator ./calculator"
 
 write_sites reads -ignores crashes killed hangs floods babbles abandons
 code=0
-"$PROGRAM" $sweep --timeout 5s > out 2> err || code=$?
+"$PROGRAM" run sites.csv large $options --jobs 8 --timeout 5s > out 2> err || code=$?
 test "$code" -eq 1
 expect_sleeper_gone
 
@@ -79,11 +80,16 @@ warn: site marked unknown site="hangs" calculator="killed at its time limit"
 warn: site marked unknown site="killed" calculator="killed by signal 9"
 END
 
+# A calculator gets its input without waiting for all of the others to be started.
+write_sites first $(seq 500) last
+echo elements > small
+"$PROGRAM" run sites.csv small $options --jobs 1000 > out
+
 # A sweep that's ended by a signal prints no report, and takes its calculators with it.
 write_sites hangs
 for signal in TERM KILL; do
   rm sleeper
-  "$PROGRAM" $sweep > out &
+  "$PROGRAM" run sites.csv large $options > out &
   for _ in $(seq 100); do test -s sleeper || sleep 0.1; done
   test -s sleeper
   kill -$signal $!
