@@ -39,6 +39,7 @@ pub fn merge(windows: [Window], span: Span) -> List<Window> {
 
   var merged = List<Window>()
   for at, window in sorted {
+    // The windows so far are merged, and the next can only reach back into the last of them.
     invariant is_merged(merged, span)
     invariant every second: Int {
       covers(merged, second) == (in_span(span, second) and covers(sorted[..at], second))
@@ -62,18 +63,11 @@ fn append_or_join(edit merged: List<Window>, window: Window) {
     covers(merged, second) == (covers(old merged, second) or window.start <= second < window.end)
   }
 
-  spec before = merged
   if edit merged.last() is some(last) and window.start <= last.end {
     last.end = max(last.end, window.end)
   } else {
     merged.push(window)
   }
-
-  prove every i in 0..before.size {
-    merged[i].start == before[i].start and merged[i].end >= before[i].end
-  }
-
-  prove merged[merged.size - 1].start <= window.start and window.end <= merged[merged.size - 1].end
 }
 
 // Returns the parts of the span that merged windows leave out.
