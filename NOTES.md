@@ -19,3 +19,20 @@
 5. Unknown time is never counted as a gap, for a site or for the constellation.
 6. No gap is longer than the one that's reported as the longest.
 7. A calculator that hangs or misbehaves costs only its own site, and doesn't outlive the sweep.
+
+## Other rules
+- A satellite is in view for a second if it's at or above the minimum elevation as that second
+  begins. Times are UTC without leap seconds, and the span has to be whole seconds in the years 0 to
+  9999.
+- Sites are reported in the order of their file. Of gaps that tie for the longest, the first is named.
+- A file with no sites or no satellites is refused, and so is a site name that's blank, is repeated or
+  has control characters.
+- An orbit is refused if its perigee is underground or its apogee is beyond 1,500,000 km. With
+  `--calculator`, the elements aren't checked.
+- A calculator's time limit counts from its own start, and a failed one isn't run again.
+- A site is also unknown if its calculator can't be started, leaves a process running when it exits,
+  or prints a line that isn't a window. That includes a window that ends before it starts, and a line
+  of over 1,024 bytes. Blank lines and empty windows are ignored.
+- A calculator that exits with 0 and prints nothing saw nothing, so its whole span is a gap.
+- A calculator's standard error is shown only if it fails, and then just the last 500 bytes.
+- A sweep that's ended by a signal while its calculators run prints no report.
