@@ -7,6 +7,9 @@
 - **Can the constellation have a gap while a site is unknown?** Taken as no, since that site may
   have had a satellite in view. The times that no other site covers are listed as unknown, with
   their lengths, so one failed calculator turns all of the constellation's gaps into unknown time.
+- **How many windows may a site have?** SPEC.md sets no limit, but without one a calculator that
+  prints ever new windows uses up the sweep's memory, and every site is lost. Taken as 1,000,000
+  separate windows, after which the site is unknown. `--max-windows` changes it.
 - **Who supplies the calculator, and what format do the elements have?** SPEC.md doesn't say. The
   program has a calculator of its own, which reads Keplerian elements from CSV, since a planned
   constellation has no TLEs yet. An operator can name another, which may read any format.
@@ -33,6 +36,9 @@
 - A site is also unknown if its calculator can't be started, leaves a process running when it exits,
   or prints a line that isn't a window. That includes a window that ends before it starts, and a line
   of over 1,024 bytes. Blank lines and empty windows are ignored.
+- `--max-windows` counts a site's windows once they're clipped and merged. They're also counted now
+  and then as they arrive, so a calculator may be stopped though its later windows would have joined
+  them up.
 - A calculator that exits with 0 and prints nothing saw nothing, so its whole span is a gap.
 - A calculator's standard error is shown only if it fails, and then just the last 500 bytes.
 - A sweep that's ended by a signal while its calculators run prints no report.

@@ -38,6 +38,7 @@ listed as unknown for the constellation, and not as a gap.
 |-|-|
 | `--timeout 5m` | The time limit for each calculator, which is 1m by default |
 | `--jobs 8` | How many run at once, which is one for each CPU by default |
+| `--max-windows 5000000` | How many separate windows a site may have before it's unknown, which is 1,000,000 by default |
 | `--calculator ./mine` | A calculator of your own |
 
 The exit code is 0 if every site is known, even with gaps, 1 if any site is unknown, 2 for a bad

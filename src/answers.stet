@@ -11,12 +11,16 @@ const max_line_bytes = 1024
 // How much of the end of a calculator's standard error goes in the log.
 const kept_error_bytes = 500
 
+// How many separate windows one calculator may print.
+pub type MaxWindows = Int where it >= 1, "must be at least 1"
+
 // Why a site is unknown.
 pub type Problem =
   | timed_out
   | killed(signal: Int)
   | crashed(code: Int)
   | bad_line(number: Int)
+  | too_many_windows(limit: Int)
   | unfinished
   | not_runnable
   | failed(system.FsError)
@@ -29,6 +33,7 @@ pub Problem is Shown {
       :killed(signal) => "killed by signal {signal}"
       :crashed(code) => "crashed with exit code {code}"
       :bad_line(number) => "line {number} of its output isn't a window"
+      :too_many_windows(limit) => "printed over {limit} separate windows (see --max-windows)"
       :unfinished => "ended before all of its work was done"
       :not_runnable => "it isn't a program"
       :failed(cause) => "couldn't be run: {cause}"
@@ -38,6 +43,7 @@ pub Problem is Shown {
 
 pub type Answer {
   span: Span,
+  max_windows: MaxWindows,
   lines: streams.LineReader,
   line_count: Int = 0,
   windows: List<Window> = [],
@@ -46,9 +52,12 @@ pub type Answer {
   bad_line: Int? = none,
   error_tail: List<u8> = [],
 }
+  // However much a calculator prints, only so much of it is kept.
+  claim @windows.size <= 2 * @max_windows + 1 and @error_tail.size <= kept_error_bytes
+  claim @merged_count <= @windows.size <= 2 * @merged_count
 
-pub fn Answer.new(span: Span) -> Answer {
-  Answer { span, lines: streams.LineReader.new_fail_fast(max_line_bytes) }
+pub fn Answer.new(span: Span, max_windows: MaxWindows) -> Answer {
+  Answer { span, max_windows, lines: streams.LineReader.new_fail_fast(max_line_bytes) }
 }
 
 // Takes the next chunk of standard output, which may end anywhere.
@@ -62,15 +71,21 @@ pub fn Answer.add_error(edit self, chunk: [u8]) {
 pub fn Answer.error_text(self) -> Text { @error_tail.trim().utf8_lossy() }
 
 // Whether the output is already beyond belief, so that the calculator may as well be stopped.
-pub fn Answer.is_spoiled(self) -> Bool { @bad_line is not none }
+pub fn Answer.is_spoiled(self) -> Bool { @bad_line is not none or @merged_count > @max_windows }
 
 // Reads a last line that has no line ending. After a failure it may be cut short, so it's ignored.
 pub fn Answer.finish(edit self, ending: exec.RunResult) {
-  if ending.status is :exited(0) { @read_lines([], ended: true) }
+  if ending.status is not :exited(0) { return }
+  @read_lines([], ended: true)
+  if not @is_spoiled() {
+    @windows = merge(@windows, @span)
+    @merged_count = @windows.size
+  }
 }
 
 pub fn Answer.problem(self, ending: exec.RunResult) -> Problem? {
   if @bad_line is some(number) { return :bad_line(number) }
+  if @merged_count > @max_windows { return :too_many_windows(@max_windows) }
   match ending.status {
     :exited(0) => if ending.complete { none } else { :unfinished }
     :exited(code) => :crashed(code)
@@ -85,7 +100,7 @@ pub fn Answer.problem(self, ending: exec.RunResult) -> Problem? {
 pub fn Answer.outcome(self, ending: exec.RunResult) -> Outcome {
   // Only a calculator that ran to a clean end is believed, whatever the others printed.
   claim (result is :known(_))
-    == (ending.status is :exited(0) and ending.complete and @bad_line is none)
+    == (ending.status is :exited(0) and ending.complete and not @is_spoiled())
   claim if result is :known(printed) { printed == @windows }
 
   if @problem(ending) is none { :known(@windows) } else { :unknown }
@@ -107,9 +122,10 @@ fn Answer.read_lines(edit self, take chunk: List<u8>, ended: Bool) {
   }
 }
 
-// Merges whenever the list has doubled, so that a calculator that prints in an endless loop can't
-// use up the sweep's memory.
+// Merges whenever the list has doubled, so that windows that repeat or overlap take no memory, and
+// don't count toward the limit.
 fn Answer.add_window(edit self, window: Window) {
+  proved require not @is_spoiled()
   claim every second: Int {
     if in_span(old @span, second) {
       covers(@windows, second)

@@ -3,7 +3,7 @@ const span = Span { start: 0, end: 100 }
 fn ended(status: exec.ExitStatus) -> exec.RunResult { exec.RunResult { status, complete: true } }
 
 fn answer_of(chunks: [Str], ending: exec.RunResult) -> Answer {
-  var answer = Answer.new(span)
+  var answer = Answer.new(span, max_windows: 50)
   for chunk in chunks { answer.add_output(copy chunk.bytes) }
   answer.finish(ending)
   answer
@@ -46,7 +46,7 @@ test "one line that isn't a window spoils the answer" {
 }
 
 test "endless output and errors take bounded memory" {
-  var answer = Answer.new(span)
+  var answer = Answer.new(span, max_windows: 50)
   for _ in 0..1000 {
     answer.add_output(copy "1 2\n5 6\n".bytes)
     answer.add_error("again\n")
@@ -55,8 +55,31 @@ test "endless output and errors take bounded memory" {
   expect answer.windows.size <= 4 and answer.error_tail.size == kept_error_bytes
 }
 
+fn separate_windows(count: Int) -> Text {
+  List.filled_by(count, n => "{2 * n} {2 * n + 1}\n").join("")
+}
+
+test "as many separate windows as the limit are believed, however often, and one more isn't" {
+  limit: MaxWindows = each(1..20)
+  extra = each(0, 1)
+  var answer = Answer.new(span, limit)
+  for _ in 0..each(1, 5) {
+    answer.add_output(separate_windows(limit + extra).into_bytes())
+  }
+
+  answer.finish(ended(:exited(0)))
+  expect answer.problem(ended(:exited(0)))
+    == if extra == 0 { none } else { :too_many_windows(limit) }
+}
+
+test "ever new windows spoil the answer before the calculator ends" {
+  var answer = Answer.new(Span { start: 0, end: 10_000 }, max_windows: 10)
+  answer.add_output(separate_windows(5000).into_bytes())
+  expect answer.is_spoiled() and answer.windows.size <= 21
+}
+
 test "any bytes at all can be read" (chunks: List<List<u8>>) {
-  var answer = Answer.new(span)
+  var answer = Answer.new(span, max_windows: 50)
   for chunk in chunks { answer.add_output(chunk) }
   answer.finish(ended(:exited(0)))
   expect (answer.outcome(ended(:exited(0))) == :unknown) == answer.is_spoiled()

@@ -2,6 +2,7 @@
 import cli
 import io
 import unix
+import ./answers { MaxWindows }
 import ./orbits
 import ./report
 import ./runner { Plan }
@@ -22,6 +23,8 @@ data RunOptions {
   timeout: TimeLimit = 1m,   // the time limit for each site's calculator
   jobs: runner.Jobs?,        // how many calculators to run at once (default: one for each CPU)
   calculator: cli.Setting?,  // a program to run in place of `sweep visibility`
+  // how many separate windows a site may have before it's marked unknown
+  max_windows: MaxWindows = 1_000_000,
 } where start < end, "--end has to be after --start"
 
 RunOptions is cli.Cli { calculator as "--calculator PROGRAM" }
@@ -61,6 +64,7 @@ fn run_sweep(sites_file: cli.File, elements_file: cli.File, options: RunOptions)
     calculator: options.calculator,
     jobs: options.jobs else Process.cpu_count(),
     time_limit: options.timeout,
+    max_windows: options.max_windows,
   }
 
   outcomes = runner.run(plan)

@@ -131,6 +131,23 @@ test "a calculator that prints nonsense is stopped at once" {
   })
 }
 
+test "a calculator that prints too many windows is stopped at once, and costs only its site" {
+  with_three_sites(() => {
+    script("a", [:stdout("0 1\n2 3\n4 5\n6 7\n8 9\n"), :sleep(1h)])
+    for site in ["b", "c"] { script(site, [:stdout("0 1\n2 3\n")]) }
+    began = Clock.monotonic()
+    result = run_command("{scripted} --max-windows 2")
+    expect Clock.monotonic() - began < 1s
+    expect result.exit_code == 1 and result.stderr.contains("printed over 2 separate windows")
+    expect summaries(result) == [
+      "Site a: unknown for the whole span",
+      "Site b: 2 gaps, 58 s in all",
+      "Site c: 2 gaps, 58 s in all",
+      "Constellation: unknown for 58 s, and covered for the rest",
+    ]
+  })
+}
+
 test "a calculator that can't be started leaves no gaps" {
   with_three_sites(() => {
     Exec.only_scripts = true
@@ -154,6 +171,7 @@ test "bad options and files are refused before any calculator starts" {
     expect refusal("{first_minute} --start 0000-01-01T00:00:00+01:00").contains("years 0 to 9999")
     expect refusal("{first_minute} --end 9999-12-31T23:59:60Z").contains("years 0 to 9999")
     expect refusal("{first_minute} --jobs 0").contains("at least 1")
+    expect refusal("{first_minute} --max-windows 0").contains("at least 1")
     expect refusal("{first_minute} --timeout 0s").contains("more than 0s")
     expect refusal(first_minute.replace("elements", "lost")).contains("no such file")
     write_file("elements", elements_header)

@@ -4,7 +4,7 @@ import cli
 import exec { any_argument }
 import logging
 import tasks
-import ./answers { Answer }
+import ./answers { Answer, MaxWindows }
 import ./coverage { Outcome }
 import ./sites { Site }
 import ./windows { Span }
@@ -19,6 +19,7 @@ pub data Plan {
   calculator: cli.Setting?,  // none for the built-in one
   jobs: Jobs,
   time_limit: Duration,
+  max_windows: MaxWindows,
 }
 
 // Returns each site's outcome, in the order of the sites. A child's key is its site's index.
@@ -33,7 +34,7 @@ pub fn run(plan: Plan) -> List<Outcome> {
     // A time limit counts from the start, so a site loses nothing by waiting for its turn.
     if next_site < plan.sites.size and running.size < plan.jobs {
       start(edit calculators, next_site, plan)
-      running[next_site] = Answer.new(plan.span)
+      running[next_site] = Answer.new(plan.span, plan.max_windows)
       next_site += 1
 
       // Input is only written during a wait. Without this one, a calculator's time would run out

@@ -29,7 +29,7 @@ pub spec fn is_merged(windows: [Window], span: Span) -> Bool {
 
 // Clips the windows to the span, sorts them, and joins those that overlap or touch.
 pub fn merge(windows: [Window], span: Span) -> List<Window> {
-  claim is_merged(result, span)
+  claim is_merged(result, span) and result.size <= windows.size
   claim every second: Int {
     covers(result, second) == (in_span(span, second) and covers(windows, second))
   }
@@ -40,7 +40,7 @@ pub fn merge(windows: [Window], span: Span) -> List<Window> {
   var merged = List<Window>()
   for at, window in sorted {
     // The windows so far are merged, and the next can only reach back into the last of them.
-    invariant is_merged(merged, span)
+    invariant is_merged(merged, span) and merged.size <= at
     invariant every second: Int {
       covers(merged, second) == (in_span(span, second) and covers(sorted[..at], second))
     }
