@@ -35,7 +35,7 @@
 - A calculator's time limit counts from its own start, and a failed one isn't run again.
 - A site is also unknown if its calculator can't be started, leaves a process running when it exits,
   or prints a line that isn't a window. That includes a window that ends before it starts, and a line
-  of over 1,024 bytes. Blank lines and empty windows are ignored.
+  of over 1,024 bytes before its line feed. Blank lines and empty windows are ignored.
 - `--max-windows` counts a site's windows once they're clipped and merged. They're also counted now
   and then as they arrive, so a calculator may be stopped though its later windows would have joined
   them up.

@@ -1,12 +1,12 @@
 // Collects what one calculator prints, and decides whether it can be believed.
 import exec
-import streams
 import system
 import ./coverage { Outcome }
+import ./printout {
+  are_readable, damage_stays, ended_lines, feed_ends_line, is_beyond_repair, lines_show,
+  max_line_bytes, open_line, parse_line, piece_extends_line,
+}
 import ./windows { Span, Window, covers, in_span, merge }
-
-// A window takes at most 41 bytes, so a line this long is a calculator gone wrong.
-const max_line_bytes = 1024
 
 // How much of the end of a calculator's standard error goes in the log.
 const kept_error_bytes = 500
@@ -41,29 +41,156 @@ pub Problem is Shown {
   }
 }
 
-pub type Answer {
+// The windows that a calculator has printed so far.
+type Seen {
   span: Span,
   max_windows: MaxWindows,
-  lines: streams.LineReader,
-  line_count: Int = 0,
   windows: List<Window> = [],
   // How many windows were left by the latest merge.
   merged_count: Size = 0,
+}
+  // However many are printed, only so many are kept.
+  claim @windows.size <= 2 * @max_windows + 1
+  claim @merged_count <= @windows.size <= 2 * @merged_count
+
+fn Seen.is_full(self) -> Bool { @merged_count > @max_windows }
+
+// Merges whenever the list has doubled, so that windows that repeat or overlap take no memory, and
+// don't count toward the limit.
+fn Seen.add(edit self, window: Window) {
+  proved require not @is_full()
+  claim @windows.size <= old @windows.size + 1
+  claim every second: Int {
+    if in_span(old @span, second) {
+      covers(@windows, second)
+        == (covers(old @windows, second) or window.start <= second < window.end)
+    }
+  }
+
+  @windows.push(window)
+  if @windows.size > 2 * @merged_count {
+    @windows = merge(@windows, @span)
+    @merged_count = @windows.size
+  }
+}
+
+fn Seen.merge_all(edit self) {
+  @windows = merge(@windows, @span)
+  @merged_count = @windows.size
+}
+
+pub type Answer {
+  seen: Seen,
+  // All of the standard output so far, which only the proofs keep.
+  pub readonly output: ProofOnly<List<u8>> = proof_only([]),
+  // What has come of the line that hasn't ended yet.
+  line: List<u8> = [],
+  line_count: Int = 0,
   bad_line: Int? = none,
   error_tail: List<u8> = [],
 }
-  // However much a calculator prints, only so much of it is kept.
-  claim @windows.size <= 2 * @max_windows + 1 and @error_tail.size <= kept_error_bytes
-  claim @merged_count <= @windows.size <= 2 * @merged_count
+  claim @line.size <= max_line_bytes and @error_tail.size <= kept_error_bytes
+  // No line is dropped, and no window is made up.
+  claim if @bad_line is none and not @seen.is_full() {
+    @line == open_line(@output)
+      and are_readable(ended_lines(@output))
+      and every second in @seen.span.start..@seen.span.end {
+        covers(@seen.windows, second) == lines_show(ended_lines(@output), second)
+      }
+  }
+  // An answer isn't spoiled without cause.
+  claim if @bad_line is not none { is_beyond_repair(@output) }
+  claim @seen.windows.size <= ended_lines(@output).size
+
+pub spec fn Answer.is_for(self, span: Span, max_windows: MaxWindows) -> Bool {
+  @seen.span == span and @seen.max_windows == max_windows
+}
+
+pub spec fn is_clean(ending: exec.RunResult) -> Bool {
+  ending.status is :exited(0) and ending.complete
+}
+
+// Whether this is what a site should get, if its calculator printed `output` and then ended so.
+pub spec fn is_faithful(
+  outcome: Outcome,
+  output: [u8],
+  ending: exec.RunResult,
+  span: Span,
+  max_windows: MaxWindows,
+) -> Bool {
+  lines = output.parts('\n')
+  match outcome {
+    :known(windows) => is_clean(ending)
+      and are_readable(lines)
+      and windows.size <= max_windows
+      and every second in span.start..span.end {
+        covers(windows, second) == lines_show(lines, second)
+      }
+    :unknown => not is_clean(ending) or not are_readable(lines) or lines.size > max_windows
+  }
+}
 
 pub fn Answer.new(span: Span, max_windows: MaxWindows) -> Answer {
-  Answer { span, max_windows, lines: streams.LineReader.new_fail_fast(max_line_bytes) }
+  claim result.output.is_empty() and result.is_for(span, max_windows)
+
+  Answer { seen: Seen { span, max_windows } }
 }
 
 // Takes the next chunk of standard output, which may end anywhere.
-pub fn Answer.add_output(edit self, take chunk: List<u8>) { @read_lines(chunk, ended: false) }
+pub fn Answer.add_output(edit self, chunk: [u8]) {
+  claim @output == old @output + chunk
+  claim @is_for(old @seen.span, old @seen.max_windows)
+
+  var rest = chunk
+  while not @is_spoiled() {
+    invariant @output + rest == old @output + chunk
+    invariant @is_for(old @seen.span, old @seen.max_windows)
+
+    end = rest.find_or_end('\n')
+    @extend_line(rest[..end])
+    rest = rest[end..]
+    if rest.is_empty() or @is_spoiled() { break }
+    @end_line()
+    rest = rest[1..]
+  }
+
+  proof damage_stays(@output, rest)
+  @output = proof_only(@output + rest)
+}
+
+fn Answer.extend_line(edit self, piece: [u8]) {
+  proved require not @is_spoiled() and not piece.has('\n')
+  claim @output == old @output + piece and @seen == old @seen
+
+  proof piece_extends_line(@output, piece)
+  @output = proof_only(@output + piece)
+  if @line.size + piece.size > max_line_bytes {
+    @bad_line = @line_count + 1
+  } else {
+    @line.extend(piece)
+  }
+}
+
+fn Answer.end_line(edit self) {
+  proved require not @is_spoiled()
+  claim @output == old @output + ['\n']
+  claim @is_for(old @seen.span, old @seen.max_windows)
+
+  proof feed_ends_line(@output)
+  @output = proof_only(@output + ['\n'])
+  @line_count += 1
+  match parse_line(@line) {
+    :window(window) => @seen.add(window)
+    :blank => {}
+    :bad => @bad_line = @line_count
+  }
+
+  @line.clear()
+}
 
 pub fn Answer.add_error(edit self, chunk: [u8]) {
+  claim @output == old @output and @seen == old @seen
+
   @error_tail.extend(chunk)
   @error_tail = copy @error_tail.last_items(kept_error_bytes)
 }
@@ -71,21 +198,21 @@ pub fn Answer.add_error(edit self, chunk: [u8]) {
 pub fn Answer.error_text(self) -> Text { @error_tail.trim().utf8_lossy() }
 
 // Whether the output is already beyond belief, so that the calculator may as well be stopped.
-pub fn Answer.is_spoiled(self) -> Bool { @bad_line is not none or @merged_count > @max_windows }
+pub fn Answer.is_spoiled(self) -> Bool { @bad_line is not none or @seen.is_full() }
 
 // Reads a last line that has no line ending. After a failure it may be cut short, so it's ignored.
 pub fn Answer.finish(edit self, ending: exec.RunResult) {
-  if ending.status is not :exited(0) { return }
-  @read_lines([], ended: true)
-  if not @is_spoiled() {
-    @windows = merge(@windows, @span)
-    @merged_count = @windows.size
-  }
+  claim is_faithful(@outcome(ending), old @output, ending, old @seen.span, old @seen.max_windows)
+
+  proof feed_ends_line(@output)
+  if ending.status is not :exited(0) or @is_spoiled() { return }
+  @end_line()
+  if not @is_spoiled() { @seen.merge_all() }
 }
 
 pub fn Answer.problem(self, ending: exec.RunResult) -> Problem? {
   if @bad_line is some(number) { return :bad_line(number) }
-  if @merged_count > @max_windows { return :too_many_windows(@max_windows) }
+  if @seen.is_full() { return :too_many_windows(@seen.max_windows) }
   match ending.status {
     :exited(0) => if ending.complete { none } else { :unfinished }
     :exited(code) => :crashed(code)
@@ -101,48 +228,7 @@ pub fn Answer.outcome(self, ending: exec.RunResult) -> Outcome {
   // Only a calculator that ran to a clean end is believed, whatever the others printed.
   claim (result is :known(_))
     == (ending.status is :exited(0) and ending.complete and not @is_spoiled())
-  claim if result is :known(printed) { printed == @windows }
+  claim if result is :known(printed) { printed == @seen.windows }
 
-  if @problem(ending) is none { :known(@windows) } else { :unknown }
-}
-
-fn Answer.read_lines(edit self, take chunk: List<u8>, ended: Bool) {
-  var rest = chunk
-  while not @is_spoiled() {
-    has_line = @lines.next_from_buffer(edit rest, ended) catch streams.LineTooLong(_) {
-      @bad_line = @line_count + 1
-      return
-    }
-
-    if not has_line { return }
-    @line_count += 1
-    line = @lines.line()
-    if line.trim().is_empty() { continue }
-    if parse_window(line) is some(window) { @add_window(window) } else { @bad_line = @line_count }
-  }
-}
-
-// Merges whenever the list has doubled, so that windows that repeat or overlap take no memory, and
-// don't count toward the limit.
-fn Answer.add_window(edit self, window: Window) {
-  proved require not @is_spoiled()
-  claim every second: Int {
-    if in_span(old @span, second) {
-      covers(@windows, second)
-        == (covers(old @windows, second) or window.start <= second < window.end)
-    }
-  }
-
-  @windows.push(window)
-  if @windows.size > 2 * @merged_count {
-    @windows = merge(@windows, @span)
-    @merged_count = @windows.size
-  }
-}
-
-// Reads a line such as "1799280000 1799280420".
-fn parse_window(line: [u8]) -> Window? {
-  [first, second] = line.words().list() else return none
-  window = Window { start: try first.to_int(), end: try second.to_int() }
-  if window.start <= window.end { window } else { none }
+  if @problem(ending) is none { :known(@seen.windows) } else { :unknown }
 }

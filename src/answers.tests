@@ -45,6 +45,15 @@ test "one line that isn't a window spoils the answer" {
   expect answer.outcome(ended(:exited(0))) == :unknown
 }
 
+test "a line may have 1,024 bytes and no more, however it arrives" {
+  size = each(1024, 1025)
+  output = "1{" ".repeat(size - 2)}2{each("", "\n")}"
+  at = each(0, 1, 1023, 1024)
+  answer = answer_of([output[..at], output[at..]], ended(:exited(0)))
+  expect answer.outcome(ended(:exited(0)))
+    == if size == 1024 { :known([Window { start: 1, end: 2 }]) } else { :unknown }
+}
+
 test "endless output and errors take bounded memory" {
   var answer = Answer.new(span, max_windows: 50)
   for _ in 0..1000 {
@@ -52,7 +61,7 @@ test "endless output and errors take bounded memory" {
     answer.add_error("again\n")
   }
 
-  expect answer.windows.size <= 4 and answer.error_tail.size == kept_error_bytes
+  expect answer.seen.windows.size <= 4 and answer.error_tail.size == kept_error_bytes
 }
 
 fn separate_windows(count: Int) -> Text {
@@ -75,7 +84,7 @@ test "as many separate windows as the limit are believed, however often, and one
 test "ever new windows spoil the answer before the calculator ends" {
   var answer = Answer.new(Span { start: 0, end: 10_000 }, max_windows: 10)
   answer.add_output(separate_windows(5000).into_bytes())
-  expect answer.is_spoiled() and answer.windows.size <= 21
+  expect answer.is_spoiled() and answer.seen.windows.size <= 21
 }
 
 test "any bytes at all can be read" (chunks: List<List<u8>>) {
