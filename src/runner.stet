@@ -1,10 +1,10 @@
 // Runs one calculator for each site, several at a time, and logs those that fail.
-import children { Children }
+import children { Children, Event }
 import cli
 import exec { any_argument }
 import logging
 import tasks
-import ./answers { Answer, MaxWindows }
+import ./answers { Answer, MaxWindows, is_faithful }
 import ./coverage { Outcome }
 import ./sites { Site }
 import ./windows { Span }
@@ -22,15 +22,57 @@ pub data Plan {
   max_windows: MaxWindows,
 }
 
+// All that the children have reported so far, in order.
+spec fn events() -> List<Event<Int>?> {
+  Children<Int>.next.calls.map(call => call.result else none)
+}
+
+// All that one calculator wrote to its standard output.
+spec fn output_of(index: Int, events: [Event<Int>?]) -> [u8] {
+  events.flat_map(event => if event is some(:output(key, chunk)) and key == index {
+    chunk[..]
+  } else {
+    []
+  })
+}
+
+// Whether a site's calculator has ended, and this outcome is true to what it printed.
+spec fn is_own_outcome(outcome: Outcome, index: Int, events: [Event<Int>?], plan: Plan) -> Bool {
+  any event in events {
+    event is some(:exited(key, ending))
+      and key == index
+      and is_faithful(outcome, output_of(index, events), ending, plan.span, plan.max_windows)
+  }
+}
+
 // Returns each site's outcome, in the order of the sites. A child's key is its site's index.
 pub fn run(plan: Plan) -> List<Outcome> {
   claim result.size == plan.sites.size
+  claim every index, outcome in result { is_own_outcome(outcome, index, events(), plan) }
+
+  // The child that has a site's key was started for that site, and has the time limit.
+  claim before Children<Int>.add(_, key, child, timeout) {
+    timeout == plan.time_limit
+      and 0 <= key < plan.sites.size
+      and last command_for(site, _) returned wanted
+      and identical(site, plan.sites[key])
+      and last exec.start(command, _) returned started
+      and identical(command, wanted)
+      and identical(started, child)
+  }
+
+  claim before exec.start(_, options) { options.group == :tree(0s) }
+  claim before Children<Int>.send(_, _, input) { input == plan.elements }
+  claim if succeeds { exec.start.calls.size == plan.sites.size }
 
   var outcomes = List.filled(plan.sites.size, Outcome.unknown)
   var calculators = Children<Int>.new(max_queued_bytes: plan.elements.size)
   var running = Map<Int, Answer>(), next_site = 0
 
   while next_site < plan.sites.size or not running.is_empty() {
+    invariant 0 <= next_site <= plan.sites.size and outcomes.size == plan.sites.size
+    invariant is_tracked(running, outcomes, next_site, events(), plan)
+
     // A time limit counts from the start, so a site loses nothing by waiting for its turn.
     if next_site < plan.sites.size and running.size < plan.jobs {
       start(edit calculators, next_site, plan)
@@ -45,6 +87,9 @@ pub fn run(plan: Plan) -> List<Outcome> {
     }
 
     while calculators.next() is some(event) {
+      invariant 0 <= next_site <= plan.sites.size and outcomes.size == plan.sites.size
+      invariant is_tracked(running, outcomes, next_site, events(), plan)
+
       match take event {
         :output(index, chunk) => {
           edit answer = running[index]
@@ -62,6 +107,27 @@ pub fn run(plan: Plan) -> List<Outcome> {
   }
 
   outcomes
+}
+
+// Each site is running, has its outcome, or is still waiting for its turn.
+spec fn is_tracked(
+  running: Map<Int, Answer>,
+  outcomes: [Outcome],
+  next_site: Int,
+  events: [Event<Int>?],
+  plan: Plan,
+) -> Bool {
+  every index: Int {
+    if running.get(index) is some(answer) {
+      0 <= index < next_site
+        and answer.is_for(plan.span, plan.max_windows)
+        and answer.output == output_of(index, events)
+    } else if 0 <= index < next_site {
+      index < outcomes.size and is_own_outcome(outcomes[index], index, events, plan)
+    } else {
+      output_of(index, events).is_empty()
+    }
+  }
 }
 
 fn start(edit calculators: Children<Int>, index: Int, plan: Plan) {
