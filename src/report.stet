@@ -2,7 +2,7 @@
 import time
 import ./coverage { Outcome, Timeline }
 import ./sites { Site }
-import ./windows { Span, Window, longest }
+import ./windows { Span, Window, longest, total }
 
 // `outcomes` has one item for each site, in the same order.
 pub fn render(all_sites: [Site], outcomes: [Outcome], span: Span) -> Text {
@@ -36,8 +36,6 @@ fn summary(timeline: Timeline) -> Text {
     "unknown for {seconds(total(timeline.unknown))}, and covered for the rest"
   }
 }
-
-fn total(parts: [Window]) -> Int { parts.sum(part => part.length()) }
 
 fn describe(window: Window) -> Text {
   "{timestamp(window.start)} to {timestamp(window.end)}  {seconds(window.length())}"

@@ -88,6 +88,52 @@ pub fn uncovered(merged: [Window], span: Span) -> List<Window> {
   rest
 }
 
+// How many of the seconds from `from` up to `to` are in a window, counting one at a time.
+pub spec fn seconds_covered(windows: [Window], from: Int, to: Int) -> Int {
+  range_list(from, to).count(second => covers(windows, second))
+}
+
+// Adds up the lengths of merged windows.
+pub fn total(merged: [Window]) -> Int {
+  claim every span: Span {
+    if is_merged(merged, span) { result == seconds_covered(merged, span.start, span.end) }
+  } by {
+    if is_merged(merged, span) { lengths_add_up(merged, span, merged.size, span.end) }
+  }
+
+  merged.sum(window => window.length())
+}
+
+// The first `count` windows have all of the covered seconds before `to`.
+proof fn lengths_add_up(merged: [Window], span: Span, count: Int, to: Int) {
+  require is_merged(merged, span), 0 <= count <= merged.size, span.start <= to
+  require count == 0 or merged[count - 1].end <= to
+  require count == merged.size or to <= merged[count].start
+  decreases count
+  claim merged[..count].sum(window => window.end - window.start)
+    == seconds_covered(merged, span.start, to)
+
+  if count == 0 {
+    prove every second in span.start..to { not covers(merged, second) }
+  } else {
+    last = merged[count - 1]
+    lengths_add_up(merged, span, count - 1, last.start)
+    prove every second in last.start..last.end { covers(merged, second) }
+    prove every second in last.end..to { not covers(merged, second) }
+    prove seconds_covered(merged, last.start, last.end) == last.end - last.start
+    prove seconds_covered(merged, last.end, to) == 0
+    range_list_join(span.start, last.start, last.end)
+    range_list_join(span.start, last.end, to)
+  }
+}
+
+// The first window that no other is longer than.
+pub spec fn first_longest(windows: [Window]) -> Window? {
+  windows.first_where(
+    window => windows.all(other => other.end - other.start <= window.end - window.start)
+  )
+}
+
 // Returns the longest of the windows, and the first of those if several tie.
 pub fn longest(windows: [Window]) -> Window? {
   claim (result is none) == windows.is_empty()
@@ -95,6 +141,8 @@ pub fn longest(windows: [Window]) -> Window? {
     windows.has(chosen)
       and every other in windows { other.end - other.start <= chosen.end - chosen.start }
   }
+
+  claim result == first_longest(windows)
 
   windows.max_by(window => window.length())
 }
