@@ -30,13 +30,24 @@ pub spec fn sees_nothing(site: Outcome, second: Int) -> Bool {
   site is :known(printed) and not covers(printed, second)
 }
 
-pub fn of_site(site: Outcome, span: Span) -> Timeline {
-  claim result.span == span
-  claim every second in span.start..span.end {
-    covers(result.covered, second) == sees_a_satellite(site, second)
-      and covers(result.gaps, second) == sees_nothing(site, second)
-      and covers(result.unknown, second) == (site is :unknown)
+pub spec fn is_of_site(timeline: Timeline, site: Outcome, span: Span) -> Bool {
+  timeline.span == span and every second in span.start..span.end {
+    covers(timeline.covered, second) == sees_a_satellite(site, second)
+      and covers(timeline.gaps, second) == sees_nothing(site, second)
+      and covers(timeline.unknown, second) == (site is :unknown)
   }
+}
+
+// The constellation has a gap only when every site is known to have no satellite in view.
+pub spec fn is_of_constellation(timeline: Timeline, sites: [Outcome], span: Span) -> Bool {
+  timeline.span == span and every second in span.start..span.end {
+    covers(timeline.covered, second) == (any site in sites { sees_a_satellite(site, second) })
+      and covers(timeline.gaps, second) == (every site in sites { sees_nothing(site, second) })
+  }
+}
+
+pub fn of_site(site: Outcome, span: Span) -> Timeline {
+  claim is_of_site(result, site, span)
 
   // An operator is never sent after a gap that a failed calculator made up.
   claim if site is :unknown { result.gaps.is_empty() }
@@ -47,17 +58,8 @@ pub fn of_site(site: Outcome, span: Span) -> Timeline {
   }
 }
 
-// The constellation has a gap only when every site is known to have no satellite in view.
 pub fn of_constellation(sites: [Outcome], span: Span) -> Timeline {
-  claim result.span == span
-  claim every second in span.start..span.end {
-    covers(result.covered, second) == any site in sites { sees_a_satellite(site, second) }
-  }
-
-  claim every second in span.start..span.end {
-    covers(result.gaps, second) == every site in sites { sees_nothing(site, second) }
-  }
-
+  claim is_of_constellation(result, sites, span)
   claim if sites.any(site => site is :unknown) { result.gaps.is_empty() }
 
   var seen = List<Window>()

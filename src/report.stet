@@ -1,16 +1,27 @@
 // Writes the report: a section for each site, and then one for the constellation.
 import time
-import ./coverage { Outcome, Timeline }
+import ./coverage { Outcome, Timeline, is_of_site }
 import ./sites { Site }
-import ./windows { Span, Window, longest, total }
+import ./windows { Second, Span, Window, longest, total }
+import ./wording {
+  is_report, range_text, rows, section_text, site_sections, span_line, summary_text, time_text,
+}
 
 // `outcomes` has one item for each site, in the same order.
 pub fn render(all_sites: [Site], outcomes: [Outcome], span: Span) -> Text {
   require all_sites.size == outcomes.size
+  claim is_report(result, all_sites, outcomes, span)
 
+  spec var timelines = List<Timeline>()
   var report = "Span: {describe(Window { start: span.start, end: span.end })}\n"
   for index, site in all_sites {
-    report.add("\n{section("Site {site.name}", coverage.of_site(outcomes[index], span))}")
+    invariant timelines.size == index
+    invariant every done in 0..index { is_of_site(timelines[done], outcomes[done], span) }
+    invariant report == span_line(span) + site_sections(all_sites, timelines)
+
+    timeline = coverage.of_site(outcomes[index], span)
+    spec timelines = timelines + [timeline]
+    report.add("\n{section("Site {site.name}", timeline)}")
   }
 
   report.add("\n{section("Constellation", coverage.of_constellation(outcomes, span))}")
@@ -18,14 +29,24 @@ pub fn render(all_sites: [Site], outcomes: [Outcome], span: Span) -> Text {
 }
 
 fn section(title: Str, timeline: Timeline) -> Text {
+  claim result == section_text(title, timeline)
+
   var text = "{title}: {summary(timeline)}\n"
-  for gap in timeline.gaps { text.add("  gap      {describe(gap)}\n") }
-  if longest(timeline.gaps) is some(gap) { text.add("  longest  {describe(gap)}\n") }
-  for stretch in timeline.unknown { text.add("  unknown  {describe(stretch)}\n") }
+  add_rows(edit text, "  gap      ", timeline.gaps)
+  if longest(timeline.gaps) is some(gap) { add_rows(edit text, "  longest  ", [gap]) }
+  add_rows(edit text, "  unknown  ", timeline.unknown)
   text
 }
 
+fn add_rows(edit text: Text, label: Str, windows: [Window]) {
+  claim text == old text + rows(label, windows)
+
+  for window in windows { text.add("{label}{describe(window)}\n") }
+}
+
 fn summary(timeline: Timeline) -> Text {
+  claim result == summary_text(timeline)
+
   if not timeline.gaps.is_empty() {
     "{timeline.gaps.size.with_noun("gap", "gaps")}, {seconds(total(timeline.gaps))} in all"
   } else if timeline.unknown.is_empty() {
@@ -38,11 +59,15 @@ fn summary(timeline: Timeline) -> Text {
 }
 
 fn describe(window: Window) -> Text {
+  claim result == range_text(window.start, window.end)
+
   "{timestamp(window.start)} to {timestamp(window.end)}  {seconds(window.length())}"
 }
 
 fn seconds(count: Int) -> Text { "{count.with_commas()} s" }
 
-fn timestamp(second: Int) -> Text {
+fn timestamp(second: Second) -> Text {
+  claim result == time_text(second)
+
   time.format(Moment.from_seconds(second)).replace(".000Z", "Z")
 }
