@@ -9,6 +9,7 @@ import ./runner { Plan }
 import ./sites { Site }
 import ./visibility
 import ./windows { Second, Span }
+import ./wording { is_report }
 
 // Finds the times when ground sites have no satellite in view.
 type Action =
@@ -49,6 +50,35 @@ const bad_input: u8 = 2
 const output_lost: u8 = 3
 
 fn run_sweep(sites_file: cli.File, elements_file: cli.File, options: RunOptions) -> u8 {
+  // The sweep is of the sites, the elements, the span and the limits that the operator gave.
+  claim before runner.run(plan) {
+    last io.read_text(sites_path, _) returned text
+      and sites_path == sites_file.path()
+      and last sites.parse(text) returned listed
+      and identical(plan.sites, listed)
+      and last io.read(elements_path, _) returned elements
+      and elements_path == elements_file.path()
+      and plan.elements == elements
+      and plan.span.start == options.start.seconds()
+      and plan.span.end == options.end.seconds()
+      and plan.time_limit == options.timeout
+      and plan.max_windows == options.max_windows
+  }
+
+  // All that's printed is the report of that sweep, once.
+  claim before io.write_stdout(text) {
+    last runner.run(plan) returned outcomes and is_report(text, plan.sites, outcomes, plan.span)
+  }
+
+  claim io.write_stdout.calls.size <= 1
+  claim never uses Stdout except [io.write_stdout]
+
+  // A script that goes by the exit code never takes an unknown site or a lost report for success.
+  claim (result is 0 | 1) == (io.write_stdout returned _)
+  claim if result is 0 | 1 {
+    last runner.run returned outcomes and (result == 1) == outcomes.has(:unknown)
+  }
+
   ground_sites = sites.parse(io.read_text(sites_file.path())) catch e {
     return io.report(bad_input, "sweep: the sites: {e}")
   }

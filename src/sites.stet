@@ -24,6 +24,12 @@ RepeatedName is Shown {
 
 // Reads a CSV file that has at least one site, and no name twice.
 pub fn parse(text: Str) -> List<Site> {
+  claim if succeeds {
+    result.size > 0 and every j in 0..result.size {
+      every i in 0..j { result[i].name != result[j].name }
+    }
+  }
+
   sites = csv.decode<Site>(text, ',', csv.RecordOptions { trim_cells: true })
   error.check(not sites.is_empty(), "it has no sites")
 
