@@ -117,15 +117,22 @@ pub fn Orbit.speed_limit(self) -> F64 {
   at_perigee + apogee * (@node_longitude.rate.abs() + @arg_of_perigee.rate.abs())
 }
 
+// The longest ellipses that `Elements` allows take about a dozen steps.
+const max_newton_steps = 50
+
 // Solves Kepler's equation by Newton's method, which converges from pi for every ellipse.
 fn eccentric_anomaly(mean_anomaly: F64, eccentricity: F64) -> F64 {
+  claim terminates
+
   var anomaly = pi
-  loop {
+  for _ in 0..max_newton_steps {
     step =
       (anomaly - eccentricity * anomaly.sin() - mean_anomaly) / (1.0 - eccentricity * anomaly.cos())
     anomaly -= step
     if step.abs() < 1e-10 { return anomaly }
   }
+
+  panic("Newton's method converges for every ellipse")
 }
 
 fn turn_about_z(point: Vec3<F64>, angle: F64) -> Vec3<F64> {

@@ -1,4 +1,7 @@
-import ./samples { elements_file, elements_header, noon, orbit_of }
+import ./samples {
+  AnyOrbit, Thousandths, between, elements_file, elements_header, extreme_orbits, noon, orbit_of,
+}
+import ./windows { Second }
 
 const day = 86_400
 
@@ -30,6 +33,39 @@ test "Kepler's equation is solved for the longest ellipses too" {
   mean_anomaly = each(0.0, 1e-9, 0.01, 1.0, pi, 6.28, tau)
   anomaly = eccentric_anomaly(mean_anomaly, eccentricity)
   expect (anomaly - eccentricity * anomaly.sin()).is_near(mean_anomaly, 1e-12)
+}
+
+test "Kepler's equation is solved all round the ellipse, and ever closer to perigee" {
+  for share in 0..=100 {
+    eccentricity = between(0.0, 0.992, 10 * share)
+    near = List.filled_by(60, n => 0.5.powi(n))
+    for mean_anomaly in List.filled_by(1001, n => between(0.0, tau, n))
+        + near
+        + near.map(it => tau - it) {
+      anomaly = eccentric_anomaly(mean_anomaly, eccentricity)
+      expect (anomaly - eccentricity * anomaly.sin()).is_near(mean_anomaly, 1e-12)
+    }
+  }
+}
+
+// Thousands of years from the epoch, an angle's rounding moves a satellite by up to a few meters.
+fn expect_within_limit(orbit: Orbit, second: Int) {
+  moved = (orbit.position(second + 1) - orbit.position(second)).length()
+  expect moved <= orbit.speed_limit() + 0.01
+}
+
+test "no orbit passes its speed limit, in any year" (sample: AnyOrbit, start: Second) {
+  orbit = sample.orbit()
+  for step in 0..100 { expect_within_limit(orbit, start + step * step * step) }
+}
+
+test "the most extreme orbits don't pass their speed limits" {
+  for sample in extreme_orbits() {
+    orbit = sample.orbit()
+    for start in [noon, -62_167_219_200, 253_402_300_799] {
+      for step in 0..20 { expect_within_limit(orbit, start + step) }
+    }
+  }
 }
 
 test "no satellite passes its speed limit" (elapsed: u16) {

@@ -13,3 +13,51 @@ pub fn elements_file(elements: Str) -> Text {
 }
 
 pub fn orbit_of(elements: Str) -> Orbit { orbits.parse(elements_file(elements))[0] }
+
+// A position along some range, which has both of its ends.
+pub type Thousandths = Int where 0 <= it <= 1000
+
+pub fn between(low: F64, high: F64, share: Thousandths) -> F64 {
+  low + (high - low) * F64(share) / 1000.0
+}
+
+// Any orbit that the elements allow, for tests to generate.
+pub data AnyOrbit {
+  perigee: Thousandths,
+  apogee: Thousandths,
+  inclination: Thousandths,
+  raan: Thousandths,
+  arg_of_perigee: Thousandths,
+  mean_anomaly: Thousandths,
+}
+
+// Distances go by ratios, so that low orbits are as common as far ones.
+pub fn AnyOrbit.orbit(self) -> Orbit {
+  (lowest, farthest) = (6378.14, 1_499_999.0)
+  perigee = lowest * (farthest / lowest).pow(between(0.0, 1.0, @perigee))
+  apogee = max(perigee, perigee * (farthest / perigee).pow(between(0.0, 1.0, @apogee)))
+  shape = "{(apogee + perigee) / 2.0},{(apogee - perigee) / (apogee + perigee)}"
+  angles = [@raan, @arg_of_perigee, @mean_anomaly].map(share => "{between(-360.0, 360.0, share)}")
+  orbit_of("{shape},{between(0.0, 180.0, @inclination)},{angles.join(",")}")
+}
+
+// The lowest, the farthest and the longest orbits and some between, at perigee and at apogee.
+pub fn extreme_orbits() -> List<AnyOrbit> {
+  var all = List<AnyOrbit>()
+  for (perigee, apogee) in [(0, 0), (0, 20), (0, 350), (0, 1000), (346, 0), (500, 500), (1000, 0)] {
+    for inclination in [0, 352, 500, 1000] {
+      for mean_anomaly in [500, 750] {
+        all.push(AnyOrbit {
+          perigee,
+          apogee,
+          inclination,
+          raan: 0,
+          arg_of_perigee: 100,
+          mean_anomaly,
+        })
+      }
+    }
+  }
+
+  all
+}
