@@ -2,7 +2,7 @@
 import vectors { Vec3, vec3 }
 import ./orbits { Orbit, equatorial_radius }
 import ./sites { Site }
-import ./windows { Span, Window }
+import ./windows { Span, Window, covers, is_merged }
 
 const flattening = 1.0 / 298.257_223_563  // WGS 84
 
@@ -27,20 +27,56 @@ fn Sky.clearance(self, point: Vec3<F64>) -> F64 {
   offset.dot(@up) - offset.length() * @sine_of_min_elevation
 }
 
+// Returns how fast a satellite's clearance can change, in km a second.
+fn Sky.max_clearance_rate(self, orbit: Orbit) -> F64 {
+  orbit.speed_limit() * (1.0 + @sine_of_min_elevation.abs())
+}
+
+// What skipping ahead assumes of the geometry, and tests check: the clearance changes no faster
+// than its limit, give or take half a second's worth for rounding, and both are of a sane size.
+spec fn keeps_to_rate(sky: Sky, orbit: Orbit, span: Span) -> Bool {
+  rate = sky.max_clearance_rate(orbit)
+  0.1 <= rate <= 1000.0 and every from in span.start..span.end {
+    clearance = sky.clearance(orbit.position(from))
+    clearance.abs() <= 1e7 and every to in from..span.end {
+      (sky.clearance(orbit.position(to)) - clearance).abs() <= rate * (F64(to - from) + 0.5)
+    }
+  }
+}
+
 // Returns the windows in which one satellite is at or above the site's minimum elevation.
 //
 // A fixed step could miss a short pass. So each step is only as long as the clearance can't reach 0
 // in, which gives the same windows as trying every second.
 pub fn passes(orbit: Orbit, site: Site, span: Span) -> List<Window> {
+  claim terminates
+  claim is_merged(result, span)
+  claim if keeps_to_rate(Sky.above(site), orbit, span) {
+    every second in span.start..span.end {
+      covers(result, second) == (Sky.above(site).clearance(orbit.position(second)) >= 0.0)
+    }
+  }
+
   sky = Sky.above(site)
-  max_clearance_rate = orbit.speed_limit() * (1.0 + sky.sine_of_min_elevation.abs())
+  rate = sky.max_clearance_rate(orbit)
 
   var found = List<Window>(), second: Int = span.start
   while second < span.end {
+    invariant span.start <= second <= span.end and is_merged(found, span)
+    invariant every window in found { window.end <= second }
+    invariant if keeps_to_rate(sky, orbit, span) {
+      every done in span.start..second {
+        covers(found, done) == (sky.clearance(orbit.position(done)) >= 0.0)
+      }
+    }
+
     clearance = sky.clearance(orbit.position(second))
-    steady_seconds = (clearance.abs() / max_clearance_rate).floor().to_int()
-      else panic("an orbit has a limited size, and a speed above 0")
-    next = min(second + max(steady_seconds, 1), span.end)
+    next = min(second + steady_seconds(clearance, rate), span.end)
+    prove if keeps_to_rate(sky, orbit, span) {
+      every skipped in second + 1..next {
+        (sky.clearance(orbit.position(skipped)) >= 0.0) == (clearance >= 0.0)
+      }
+    }
 
     if clearance >= 0.0 {
       if edit found.last() is some(last) and last.end == second {
@@ -54,4 +90,22 @@ pub fn passes(orbit: Orbit, site: Site, span: Span) -> List<Window> {
   }
 
   found
+}
+
+// Returns how many seconds, counting this one, are sure to be on the same side of 0 as `clearance`.
+fn steady_seconds(clearance: F64, rate: F64) -> Int {
+  claim result >= 1
+  claim every seconds in 1..result {
+    every later: F64 {
+      if 0.1 <= rate <= 1000.0
+          and clearance.abs() <= 1e7
+          and (later - clearance).abs() <= rate * (F64(seconds) + 0.5) {
+        (later >= 0.0) == (clearance >= 0.0)
+      }
+    }
+  }
+
+  seconds = (clearance.abs() / rate).floor().to_int()
+    else panic("an orbit has a limited size, and a speed above 0")
+  max(seconds, 1)
 }

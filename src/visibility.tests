@@ -1,4 +1,5 @@
-import ./samples { noon, orbit_of }
+import ./samples { AnyOrbit, Thousandths, between, extreme_orbits, noon, orbit_of }
+import ./windows { Second }
 
 const one_day = Span { start: noon, end: noon + 86_400 }
 
@@ -47,9 +48,11 @@ test "skipping ahead gives the same windows as trying every second" (
 ) {
   orbit = orbit_of(sample.elements)
   site = site_at(F64(latitude), F64(longitude), F64(min_elevation))
-  sky = Sky.above(site)
-  span = Span { start: noon, end: noon + 6000 }
+  expect_same_as_every_second(orbit, site, Span { start: noon, end: noon + 6000 })
+}
 
+fn expect_same_as_every_second(orbit: Orbit, site: Site, span: Span) {
+  sky = Sky.above(site)
   var seconds = List<Window>()
   for second in span.start..span.end {
     if sky.clearance(orbit.position(second)) >= 0.0 {
@@ -58,4 +61,69 @@ test "skipping ahead gives the same windows as trying every second" (
   }
 
   expect passes(orbit, site, span) == windows.merge(seconds, span)
+}
+
+data AnySite { latitude: Thousandths, longitude: Thousandths, min_elevation: Thousandths }
+
+fn AnySite.site(self) -> Site {
+  site_at(
+    between(-90.0, 90.0, @latitude),
+    between(-180.0, 360.0, @longitude),
+    between(-90.0, 90.0, @min_elevation),
+  )
+}
+
+// A random minimum elevation would seldom be crossed, so this one is just under or just over the
+// satellite's elevation in the middle of the span.
+test "skipping ahead misses no crossing, for any orbit, site and year" (
+  sample: AnyOrbit,
+  place: AnySite,
+  middle: Second,
+  is_under: Bool,
+) {
+  orbit = sample.orbit()
+  sky = Sky.above(place.site())
+  offset = orbit.position(middle) - sky.position
+  elevation = (offset.dot(sky.up) / offset.length()).clamp(-1.0, 1.0).asin().to_degrees()
+  mask = (elevation + if is_under { -0.01 } else { 0.01 }).clamp(-90.0, 90.0)
+  span = Span {
+    start: Second.of(middle - 1500) else middle,
+    end: Second.of(middle + 1500) else middle,
+  }
+
+  expect_same_as_every_second(orbit, Site { ..place.site(), min_elevation: mask }, span)
+}
+
+// This is `keeps_to_rate`, which the proof of `passes` assumes, for one second and some later ones.
+fn expect_keeps_to_rate(orbit: Orbit, site: Site, from: Int) {
+  sky = Sky.above(site)
+  rate = sky.max_clearance_rate(orbit)
+  clearance = sky.clearance(orbit.position(from))
+  expect 0.1 <= rate <= 1000.0 and clearance.abs() <= 1e7
+  for seconds in [1, 10, 100, 1000] {
+    change = sky.clearance(orbit.position(from + seconds)) - clearance
+    expect change.abs() <= rate * (F64(seconds) + 0.5)
+  }
+}
+
+test "the clearance keeps to its rate, for any orbit, site and year" (
+  sample: AnyOrbit,
+  place: AnySite,
+  start: Second,
+) {
+  orbit = sample.orbit()
+  for step in 0..50 {
+    expect_keeps_to_rate(orbit, place.site(), start + step * step * step)
+  }
+}
+
+test "the clearance keeps to its rate for the most extreme orbits" {
+  for sample in extreme_orbits() {
+    orbit = sample.orbit()
+    for longitude in 0..360 by 10 {
+      for mask in [-90.0, -45.0, 0.0, 45.0, 90.0] {
+        expect_keeps_to_rate(orbit, site_at(0.0, F64(longitude), mask), noon)
+      }
+    }
+  }
 }
