@@ -1,5 +1,6 @@
 // These tests run the real main on a simulated machine.
 import exec { Script, ScriptStep }
+import time
 import server/scenarios { CommandResult, run_command, write_file }
 import ./samples { elements_file, elements_header }
 
@@ -155,6 +156,95 @@ test "a calculator that can't be started leaves no gaps" {
     result = run_command(scripted)
     expect result.exit_code == 1 and result.stderr.lines().size == 3
     expect not result.stdout.contains("gap")
+  })
+}
+
+type NearSpan = Int where -5 <= it <= 65
+type Fate = ends | crashes | hangs | babbles
+
+// What one site's calculator does. It pauses partway through its output, so the sites interleave.
+data Behavior { pairs: List<(NearSpan, NearSpan)>, pause_at: u8, fate: Fate }
+
+fn Behavior.register(self, site: Str) {
+  output = @pairs.map(((a, b)) => "{min(a, b)} {max(a, b)}").join("\n")
+  at = Int(@pause_at) % (output.size + 1)
+  var steps: List<ScriptStep> = [:stdout(output[..at]), :sleep(1s), :stdout(output[at..])]
+  if @fate is :hangs { steps.push(:sleep(1h)) }
+  if @fate is :babbles { steps.push(:stdout("\noops")) }
+  script(site, steps, code: if @fate is :crashes { 9 } else { 0 })
+}
+
+// The model: a letter for each second of the first minute, for covered, gap or unknown.
+fn expected_seconds(calculators: [Behavior]) -> Text {
+  believed = calculators.filter(it => it.fate is :ends)
+  letters = List.filled_by(60, second => {
+    is_seen = believed.any(it => it.pairs.any(((a, b)) => min(a, b) <= second < max(a, b)))
+    if is_seen { "c" } else if believed.size == calculators.size { "g" } else { "u" }
+  })
+
+  letters.join("")
+}
+
+// Reads the same letters back from each section of a report.
+fn reported_seconds(report: Str) -> List<Text> {
+  report.split_text("\n\n").list()[1..].map(section => {
+    var letters = List.filled(60, "c")
+    for row in section.lines()[1..] {
+      [kind, start, "to", end, ..] = row.words().list() else panic("a row has a range")
+      if kind == "longest" { continue }
+      for second in second_of(start)..second_of(end) { letters[second] = kind[..1] }
+    }
+
+    letters.join("")
+  })
+}
+
+fn second_of(timestamp: Str) -> Int {
+  time.parse(timestamp)?.seconds() else panic("a row has times")
+}
+
+type UpToThree = Int where 1 <= it <= 3
+
+test "a whole sweep agrees with a second-by-second model" (
+  a: Behavior,
+  b: Behavior,
+  c: Behavior,
+  jobs: UpToThree,
+) {
+  with_three_sites(() => {
+    all = [a, b, c]
+    for at, site in ["a", "b", "c"] { all[at].register(site) }
+    result = run_command("{scripted} --jobs {jobs}")
+    expect reported_seconds(result.stdout)
+      == all.map(it => expected_seconds([it])) + [expected_seconds(all)]
+
+    failures = all.count(it => it.fate is not :ends)
+    expect result.stderr.lines().size == failures and result.exit_code == min(failures, 1)
+  })
+}
+
+test "whatever fails, a site is either right or unknown, and no gap is made up" {
+  with_three_sites(() => {
+    all = [(0, 10), (10, 30), (50, 60)].map(pair => Behavior {
+      pairs: [pair],
+      pause_at: 3,
+      fate: :ends,
+    })
+
+    for at, site in ["a", "b", "c"] { all[at].register(site) }
+    result = simulate(() => run_command("{scripted} --jobs 2"))
+    if result.exit_code is not 0 | 1 {
+      expect result.stdout == ""
+      return
+    }
+
+    reported = reported_seconds(result.stdout)
+    seen = List.filled_by(3, at => {
+      Behavior { ..all[at], fate: if reported[at].has('u') { :crashes } else { :ends } }
+    })
+
+    expect reported == seen.map(it => expected_seconds([it])) + [expected_seconds(seen)]
+    expect (result.exit_code == 0) == seen.all(it => it.fate is :ends)
   })
 }
 

@@ -26,6 +26,10 @@ case ${1#--site=} in
   floods)   yes '0 60' ;;
   babbles)  cat /dev/zero ;;
   abandons) (sleep 60; echo 0 60) & ;;
+  escapes)  setsid sh -c 'echo $$ > sleeper; exec sleep 60' > /dev/null 2>&1 & wait ;;
+  freezes)  kill -STOP $$ ;;
+  closes)   echo 0 60; exec sleep 60 <&- >&- 2>&- ;;
+  rants)    yes >&2 ;;
   first)    head -c 1 > /dev/null; test ! -e last-started ;;
   last)     touch last-started ;;
 esac
@@ -79,6 +83,24 @@ warn: site marked unknown site="floods" calculator="killed at its time limit"
 warn: site marked unknown site="hangs" calculator="killed at its time limit"
 warn: site marked unknown site="killed" calculator="killed by signal 9"
 END
+
+# Nor can a calculator dodge its time limit, or leave the sweep's reach by starting its own session.
+rm sleeper
+write_sites escapes freezes closes rants reads
+code=0
+"$PROGRAM" run sites.csv large $options --jobs 8 --timeout 5s > out 2> err || code=$?
+test "$code" -eq 1
+test -s sleeper
+expect_sleeper_gone
+test "$(grep -c 'calculator="killed at its time limit"' err)" -eq 4
+test "$(grep -c '^Site .*: unknown for the whole span' out)" -eq 4
+grep -qx 'Site reads: 1 gap, 40 s in all' out
+
+# A report that can't be written isn't taken for a success.
+write_sites reads
+code=0
+"$PROGRAM" run sites.csv large $options > /dev/full 2> err || code=$?
+test "$code" -eq 3
 
 # A calculator gets its input without waiting for all of the others to be started.
 write_sites first $(seq 500) last
