@@ -233,8 +233,8 @@ test "whatever fails, a site is either right or unknown, and no gap is made up" 
 
     for at, site in ["a", "b", "c"] { all[at].register(site) }
     result = simulate(() => run_command("{scripted} --jobs 2"))
-    if result.exit_code is not 0 | 1 {
-      expect result.stdout == ""
+    if result.stdout == "" {
+      expect result.exit_code is not 0 | 1
       return
     }
 
@@ -244,7 +244,10 @@ test "whatever fails, a site is either right or unknown, and no gap is made up" 
     })
 
     expect reported == seen.map(it => expected_seconds([it])) + [expected_seconds(seen)]
-    expect (result.exit_code == 0) == seen.all(it => it.fate is :ends)
+
+    // The sweep itself may get SIGKILL or SIGTERM between writing its report and exiting.
+    if result.exit_code is 137 | 143 { return }
+    expect result.exit_code == if seen.all(it => it.fate is :ends) { 0 } else { 1 }
   })
 }
 
