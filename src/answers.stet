@@ -3,8 +3,8 @@ import exec
 import system
 import ./coverage { Outcome }
 import ./printout {
-  are_readable, damage_stays, ended_lines, feed_ends_line, is_beyond_repair, lines_show,
-  max_line_bytes, open_line, parse_line, piece_extends_line,
+  are_readable, damage_stays, ended_lines, is_beyond_repair, lines_show, max_line_bytes, open_line,
+  parse_line, piece_extends_line,
 }
 import ./windows { Span, Window, covers, in_span, merge }
 
@@ -143,8 +143,8 @@ pub fn Answer.add_output(edit self, chunk: [u8]) {
 
   var rest = chunk
   while not @is_spoiled() {
+    // Each byte of the chunk has been read, or is still to come.
     invariant @output + rest == old @output + chunk
-    invariant @is_for(old @seen.span, old @seen.max_windows)
 
     end = rest.find_or_end('\n')
     @extend_line(rest[..end])
@@ -176,7 +176,6 @@ fn Answer.end_line(edit self) {
   claim @output == old @output + ['\n']
   claim @is_for(old @seen.span, old @seen.max_windows)
 
-  proof feed_ends_line(@output)
   @output = proof_only(@output + ['\n'])
   @line_count += 1
   match parse_line(@line) {
@@ -204,7 +203,6 @@ pub fn Answer.is_spoiled(self) -> Bool { @bad_line is not none or @seen.is_full(
 pub fn Answer.finish(edit self, ending: exec.RunResult) {
   claim is_faithful(@outcome(ending), old @output, ending, old @seen.span, old @seen.max_windows)
 
-  proof feed_ends_line(@output)
   if ending.status is not :exited(0) or @is_spoiled() { return }
   @end_line()
   if not @is_spoiled() { @seen.merge_all() }

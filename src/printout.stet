@@ -78,12 +78,7 @@ pub proof fn piece_extends_line(output: [u8], piece: [u8]) {
 
   if output.find_last('\n') is some(at) {
     prove output == output[..at] + ['\n'] + output[at + 1..]
-    prove output + piece == output[..at] + ['\n'] + (output[at + 1..] + piece)
-    parts_join(output[..at], '\n', output[at + 1..])
     parts_join(output[..at], '\n', output[at + 1..] + piece)
-  } else {
-    parts_one(output, '\n')
-    parts_one(output + piece, '\n')
   }
 }
 
@@ -91,8 +86,6 @@ pub proof fn feed_ends_line(output: [u8]) {
   claim ended_lines(output + ['\n']) == output.parts('\n')
   claim output.parts('\n') == ended_lines(output) + [open_line(output)]
   claim open_line(output + ['\n']).is_empty()
-
-  parts_join(output, '\n', [])
 }
 
 pub proof fn damage_stays(output: [u8], more: [u8]) {
@@ -103,7 +96,6 @@ pub proof fn damage_stays(output: [u8], more: [u8]) {
   if more.last() is some(byte) {
     earlier = more[..more.size - 1]
     damage_stays(output, earlier)
-    prove output + more == output + earlier + [byte]
     if byte == '\n' {
       feed_ends_line(output + earlier)
     } else {

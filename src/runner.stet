@@ -70,6 +70,7 @@ pub fn run(plan: Plan) -> List<Outcome> {
   var running = Map<Int, Answer>(), next_site = 0
 
   while next_site < plan.sites.size or not running.is_empty() {
+    // Starting a calculator keeps this true, and below, so does each event.
     invariant 0 <= next_site <= plan.sites.size and outcomes.size == plan.sites.size
     invariant is_tracked(running, outcomes, next_site, events(), plan)
 

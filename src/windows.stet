@@ -113,17 +113,11 @@ proof fn lengths_add_up(merged: [Window], span: Span, count: Int, to: Int) {
   claim merged[..count].sum(window => window.end - window.start)
     == seconds_covered(merged, span.start, to)
 
-  if count == 0 {
-    prove every second in span.start..to { not covers(merged, second) }
-  } else {
+  if count > 0 {
     last = merged[count - 1]
     lengths_add_up(merged, span, count - 1, last.start)
-    prove every second in last.start..last.end { covers(merged, second) }
-    prove every second in last.end..to { not covers(merged, second) }
     prove seconds_covered(merged, last.start, last.end) == last.end - last.start
     prove seconds_covered(merged, last.end, to) == 0
-    range_list_join(span.start, last.start, last.end)
-    range_list_join(span.start, last.end, to)
   }
 }
 
