@@ -9,7 +9,8 @@
   their lengths, so one failed calculator turns all of the constellation's gaps into unknown time.
 - **How many windows may a site have?** SPEC.md sets no limit, but without one a calculator that
   prints ever new windows uses up the sweep's memory, and every site is lost. Taken as 1,000,000
-  separate windows, after which the site is unknown. `--max-windows` changes it.
+  separate windows, after which the site is unknown. `--max-windows` changes it. The limit is for
+  each site, so very many sites that each come close to it could still use up the memory.
 - **Who supplies the calculator, and what format do the elements have?** SPEC.md doesn't say. The
   program has a calculator of its own, which reads Keplerian elements from CSV, since a planned
   constellation has no TLEs yet. An operator can name another, which may read any format.
@@ -22,6 +23,8 @@
 5. Unknown time is never counted as a gap, for a site or for the constellation.
 6. No gap is longer than the one that's reported as the longest.
 7. A calculator that hangs or misbehaves costs only its own site, and doesn't outlive the sweep.
+8. A site's outcome comes from its own calculator, and every line that a believed one printed counts.
+9. The built-in calculator finds the same passes as it would by trying every second.
 
 ## Other rules
 - A satellite is in view for a second if it's at or above the minimum elevation as that second

@@ -65,19 +65,52 @@ It prints one `START END` line for each window, in whole seconds since 1970, and
 windows may be in any order, overlap, and reach outside the span.
 
 ## What's proved
-For any windows and any span:
-- Merged windows are sorted and disjoint, and those that touch are joined. They hold exactly the
-  seconds of the span that the given windows held.
-- Covered time, gaps and unknown time cover the span exactly, with no overlap.
+**From what the calculators print to the report,** for any output, split into any chunks, and with
+the calculators taking turns in any order:
+- The sweep uses the sites, elements, span, time limit and window limit that it was given. There's at
+  least one site, and no two have the same name.
+- Each site's outcome comes from the output and the ending of the calculator started for that site.
+- A calculator is believed only if it exited with 0, all of its output was read, and every line is
+  a window or is blank, and has at most 1,024 bytes. Its site is then covered in exactly the seconds
+  of the span that those lines show, so no line is dropped. Such a calculator is always believed, if
+  it prints fewer lines than `--max-windows`.
+- Merged windows are sorted and disjoint, and those that touch are joined. Covered time, gaps and
+  unknown time cover the span exactly, with no overlap.
 - A known site's gaps are exactly the seconds that its windows leave out. An unknown site is unknown
   for the whole span, and has no gaps.
 - The constellation's gaps are exactly the seconds when every site is known to see nothing.
-- A calculator is believed only if it exited with 0 and all of its output was read.
-- The window that's picked as the longest of a list is in that list, and none there is longer.
+- The report lists just those gaps and that unknown time, under the right site, with their true
+  lengths, counts and totals. It names the longest gap, and the first if several tie.
+  src/wording.stet gives its text, byte for byte.
+- A sweep exits with 0 or 1 only when its report was written, and then with 1 just when a site is
+  unknown.
+- However much a calculator prints, the sweep keeps at most twice `--max-windows` of its windows plus
+  one, 1,024 bytes of an unfinished line, and 500 bytes of its errors. A merge briefly takes more.
+
+These proofs start from the output and the endings that Stet's `children` reports, and they're about
+sweeps that finish. They show that each calculator is started with the time limit, and in a process
+tree that's to be killed with it, but not that the killing happens.
+
+**The built-in calculator** prints every pass that it finds, for each satellite. Its search ends,
+and a satellite's passes are sorted, apart and inside the span. Skipping ahead finds the same passes
+as trying every second, *provided that* a satellite's height above the minimum elevation changes no
+faster than the rate that's worked out from `speed_limit`. That condition is only tested.
+
+## What's checked at run time
+Kepler's equation has to be solved within 50 steps. If it weren't, the calculator would crash and
+its site be unknown. The proof about skipping assumes that it's solved at every second. The hardest
+cases in the tests take 12 steps.
 
 ## What's only tested
-Reading the files and a calculator's lines, the orbits and elevations, starting, timing and killing
-the calculators, keeping each one's answer with its own site, the log, and the text of the report
-with its lengths and totals. test/run.sh uses real calculators that crash, hang and flood.
-test/model.py compares a whole report with a separate model of the same physics, but nothing is
-compared with real tracking data.
+- The orbits and elevations. The speed limit and the rate above are tried on generated orbits, sites
+  and years from the whole range that's allowed. test/model.py compares a whole report with a
+  separate model of the same physics, but nothing is compared with real tracking data.
+- Reading the options and the CSV files, a calculator's arguments and their use by the built-in one,
+  and that its input arrives.
+- Timing and killing the calculators, `--jobs`, and the log. test/run.sh uses real calculators that
+  crash, hang, flood and try to escape, and src/main.tests runs a sweep under simulated faults.
+- That a calculator with more lines than `--max-windows` is believed if they merge into few enough.
+- How a time is spelled. The proof of the report takes that from Stet's `time`, less the ".000".
+- Memory in bytes. test/flood.py keeps three endless floods under 300 MB. The report is built in
+  memory, so each site that's believed with 1,000,000 gaps adds about 125 MB. Nothing limits the
+  memory that a calculator uses itself.

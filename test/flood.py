@@ -38,7 +38,8 @@ assert summaries == [f"Site {site}: unknown for the whole span" for site in floo
     "Constellation: unknown for 31,535,940 s, and covered for the rest",
 ], summaries
 problem = "printed over 1000000 separate windows (see --max-windows)"
-assert log == [f'warn: site marked unknown site="{site}" calculator="{problem}"' for site in floods], log
+warnings = [f'warn: site marked unknown site="{site}" calculator="{problem}"' for site in floods]
+assert log == warnings, log
 
 # With no limit on windows, these floods took over 2 GB.
 megabytes = resource.getrusage(resource.RUSAGE_CHILDREN).ru_maxrss // 1024
