@@ -96,6 +96,20 @@ test "$(grep -c 'calculator="killed at its time limit"' err)" -eq 4
 test "$(grep -c '^Site .*: unknown for the whole span' out)" -eq 4
 grep -qx 'Site reads: 1 gap, 40 s in all' out
 
+# Python starts a helper for this pool, which only ends once the calculator has.
+cat > pool <<'END'
+#!/usr/bin/env python3
+import multiprocessing
+
+if __name__ == "__main__":
+    with multiprocessing.get_context("spawn").Pool(2) as pool:
+        print(*pool.map(abs, [0, 20]))
+END
+chmod +x pool
+write_sites a b c
+"$PROGRAM" run sites.csv large $options --calculator ./pool > out
+test "$(grep -c '^Site .*: 1 gap, 40 s in all' out)" -eq 3
+
 # A report that can't be written isn't taken for a success.
 write_sites reads
 code=0
