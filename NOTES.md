@@ -11,6 +11,10 @@
   prints ever new windows uses up the sweep's memory, and every site is lost. Taken as 1,000,000
   separate windows, after which the site is unknown. `--max-windows` changes it. The limit is for
   each site, so very many sites that each come close to it could still use up the memory.
+- **Is a calculator believed if its helpers end just after it?** Taken as yes, within 2 s, since
+  ordinary ones do, such as a Python pool's. But only the calculator's own exit code is seen. If it
+  exits with 0 without waiting for a worker, and that crashes by then, the lost windows look like
+  gaps. The other choice marks such ordinary calculators unknown, some of them at random.
 - **Who supplies the calculator, and what format do the elements have?** SPEC.md doesn't say. The
   program has a calculator of its own, which reads Keplerian elements from CSV, since a planned
   constellation has no TLEs yet. An operator can name another, which may read any format.
@@ -36,9 +40,9 @@
 - An orbit is refused if its perigee is underground or its apogee is beyond 1,500,000 km. With
   `--calculator`, the elements aren't checked.
 - A calculator's time limit counts from its own start, and a failed one isn't run again.
-- A site is also unknown if its calculator can't be started, leaves a process running when it exits,
-  or prints a line that isn't a window. That includes a window that ends before it starts, and a line
-  of over 1,024 bytes before its line feed. Blank lines and empty windows are ignored.
+- A site is also unknown if its calculator can't be started, leaves a process running for 2 s after
+  it exits, or prints a line that isn't a window. That includes a window that ends before it starts,
+  and a line of over 1,024 bytes before its line feed. Blank lines and empty windows are ignored.
 - `--max-windows` counts a site's windows once they're clipped and merged. They're also counted now
   and then as they arrive, so a calculator may be stopped though its later windows would have joined
   them up.

@@ -62,7 +62,8 @@ and in any format:
       --start=1799290800 --end=1799293200 < examples/elements.csv
 
 It prints one `START END` line for each window, in whole seconds since 1970, and exits with 0. The
-windows may be in any order, overlap, and reach outside the span.
+windows may be in any order, overlap, and reach outside the span. If it starts other processes, it
+has to fail when one of them does, since the sweep sees only its own exit code.
 
 ## What's proved
 **From what the calculators print to the report,** for any output, split into any chunks, and with
@@ -108,7 +109,8 @@ cases in the tests take 12 steps.
 - Reading the options and the CSV files, a calculator's arguments and their use by the built-in one,
   and that its input arrives.
 - Timing and killing the calculators, `--jobs`, and the log. test/run.sh uses real calculators that
-  crash, hang, flood and try to escape, and src/main.tests runs a sweep under simulated faults.
+  crash, hang, flood and try to escape, and test/helpers.py ones that leave a process behind.
+  src/main.tests runs a sweep under simulated faults.
 - That a calculator with more lines than `--max-windows` is believed if they merge into few enough.
 - How a time is spelled. The proof of the report takes that from Stet's `time`, less the ".000".
 - Memory in bytes. test/flood.py keeps three endless floods under 300 MB. The report is built in

@@ -9,6 +9,10 @@ import ./coverage { Outcome }
 import ./sites { Site }
 import ./windows { Span }
 
+// How long a calculator's own processes get to end once it has exited. Some can't end any sooner,
+// such as a tee that copies its errors, or the helper of a Python pool.
+const helper_grace = 2s
+
 pub type Jobs = Int where it >= 1, "must be at least 1"
 
 pub data Plan {
@@ -61,7 +65,7 @@ pub fn run(plan: Plan) -> List<Outcome> {
       and identical(started, child)
   }
 
-  claim before exec.start(_, options) { options.group == :tree(0s) }
+  claim before exec.start(_, options) { options.group is :tree(grace) and grace <= 2s }
   claim before Children<Int>.send(_, _, input) { input == plan.elements }
   claim if succeeds { exec.start.calls.size == plan.sites.size }
 
@@ -136,7 +140,7 @@ fn start(edit calculators: Children<Int>, index: Int, plan: Plan) {
     input: :pipe,
     output: :pipe,
     error: :pipe,
-    group: :tree(0s),  // Whatever a calculator starts is killed along with it.
+    group: :tree(helper_grace),  // Whatever a calculator starts is killed along with it.
     input_permit: exec.any_input(),
   }
 
