@@ -30,6 +30,7 @@ case ${1#--site=} in
   freezes)  kill -STOP $$ ;;
   closes)   echo 0 60; exec sleep 60 <&- >&- 2>&- ;;
   rants)    yes >&2 ;;
+  slow*)    sleep 0.2; echo 0 20 ;;
   first)    head -c 1 > /dev/null; test ! -e last-started ;;
   last)     touch last-started ;;
 esac
@@ -120,6 +121,11 @@ test "$code" -eq 3
 write_sites first $(seq 500) last
 echo elements > small
 "$PROGRAM" run sites.csv small $options --jobs 1000 > out
+
+# There aren't enough open files for this many jobs, so sites have to wait for their turn.
+write_sites $(seq -f slow%g 60)
+(ulimit -n 64; exec "$PROGRAM" run sites.csv large $options --jobs 60 > out)
+test "$(grep -c '^Site .*: 1 gap, 40 s in all' out)" -eq 60
 
 # A sweep that's ended by a signal prints no report, and takes its calculators with it.
 write_sites hangs
