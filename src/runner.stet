@@ -40,6 +40,10 @@ spec fn output_of(index: Int, events: [Event<Int>?]) -> [u8] {
   })
 }
 
+spec fn ended_count(events: [Event<Int>?]) -> Int {
+  events.count(event => event is some(:exited(_, _)))
+}
+
 // Whether a site's calculator has ended, and this outcome is true to what it printed.
 spec fn is_own_outcome(outcome: Outcome, index: Int, events: [Event<Int>?], plan: Plan) -> Bool {
   any event in events {
@@ -63,6 +67,13 @@ pub fn run(plan: Plan) -> List<Outcome> {
       and last exec.start(command, _) returned started
       and identical(command, wanted)
       and identical(started, child)
+  }
+
+  // No site is lost to a shortage that the other calculators may be causing.
+  claim before Children<Int>.add(_, _, child) {
+    if child is :failed(:too_many | :busy | :full) {
+      ended_count(events()) == Children<Int>.add.calls.size
+    }
   }
 
   claim before exec.start(_, options) { options.group is :tree(grace) and grace <= 2s }
