@@ -40,6 +40,8 @@
 - An orbit is refused if its perigee is underground or its apogee is beyond 1,500,000 km. With
   `--calculator`, the elements aren't checked.
 - A calculator's time limit counts from its own start, and a failed one isn't run again.
+- If the system is short of files, processes or memory to start a calculator, its site waits until
+  another calculator ends, so fewer than `--jobs` may run. It's unknown if none is running.
 - A site is also unknown if its calculator can't be started, leaves a process running for 2 s after
   it exits, or prints a line that isn't a window. That includes a window that ends before it starts,
   and a line of over 1,024 bytes before its line feed. Blank lines and empty windows are ignored.

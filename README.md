@@ -71,6 +71,7 @@ the calculators taking turns in any order:
 - The sweep uses the sites, elements, span, time limit and window limit that it was given. There's at
   least one site, and no two have the same name.
 - Each site's outcome comes from the output and the ending of the calculator started for that site.
+- A site isn't given up for lack of files or processes to start its calculator while others run.
 - A calculator is believed only if it exited with 0, all of its output was read, and every line is
   a window or is blank, and has at most 1,024 bytes. Its site is then covered in exactly the seconds
   of the span that those lines show, so no line is dropped. Such a calculator is always believed, if

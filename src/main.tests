@@ -159,6 +159,21 @@ test "a calculator that can't be started leaves no gaps" {
   })
 }
 
+test "a start that's refused while nothing else runs costs only its site" {
+  with_three_sites(() => {
+    for site in ["a", "b", "c"] { script(site, [:stdout("0 20\n")]) }
+    Exec.spawn.answer_next(:failed(each(:too_many, :busy, :full)))
+    result = run_command("{scripted} --jobs 3")
+    expect result.exit_code == 1 and result.stderr.contains("couldn't be run")
+    expect summaries(result) == [
+      "Site a: unknown for the whole span",
+      "Site b: 1 gap, 40 s in all",
+      "Site c: 1 gap, 40 s in all",
+      "Constellation: unknown for 40 s, and covered for the rest",
+    ]
+  })
+}
+
 type NearSpan = Int where -5 <= it <= 65
 type Fate = ends | crashes | hangs | babbles
 

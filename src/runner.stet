@@ -78,20 +78,28 @@ pub fn run(plan: Plan) -> List<Outcome> {
 
   claim before exec.start(_, options) { options.group is :tree(grace) and grace <= 2s }
   claim before Children<Int>.send(_, _, input) { input == plan.elements }
-  claim if succeeds { exec.start.calls.size == plan.sites.size }
+  claim if succeeds { Children<Int>.add.calls.size == plan.sites.size }
 
   var outcomes = List.filled(plan.sites.size, Outcome.unknown)
   var calculators = Children<Int>.new(max_queued_bytes: plan.elements.size)
   var running = Map<Int, Answer>(), next_site = 0
+  var is_out_of_room = false  // whether the system has refused a start since the latest exit
 
   while next_site < plan.sites.size or not running.is_empty() {
     // Starting a calculator keeps this true, and below, so does each event.
     invariant 0 <= next_site <= plan.sites.size and outcomes.size == plan.sites.size
     invariant is_tracked(running, outcomes, next_site, events(), plan)
+    invariant Children<Int>.add.calls.size == next_site == ended_count(events()) + running.size
 
     // A time limit counts from the start, so a site loses nothing by waiting for its turn.
-    if next_site < plan.sites.size and running.size < plan.jobs {
-      start(edit calculators, next_site, plan)
+    if next_site < plan.sites.size and running.size < plan.jobs and not is_out_of_room {
+      started = start(plan.sites[next_site], plan)
+
+      // The running calculators may hold the files or processes that this one needs.
+      is_out_of_room = started is :failed(cause) and cause.is_transient() and not running.is_empty()
+      if is_out_of_room { continue }
+
+      hand_over(edit calculators, next_site, started, plan)
       running[next_site] = Answer.new(plan.span, plan.max_windows)
       next_site += 1
 
@@ -105,6 +113,7 @@ pub fn run(plan: Plan) -> List<Outcome> {
     while calculators.next() is some(event) {
       invariant 0 <= next_site <= plan.sites.size and outcomes.size == plan.sites.size
       invariant is_tracked(running, outcomes, next_site, events(), plan)
+      invariant Children<Int>.add.calls.size == next_site == ended_count(events()) + running.size
 
       match take event {
         :output(index, chunk) => {
@@ -117,6 +126,7 @@ pub fn run(plan: Plan) -> List<Outcome> {
         :exited(index, ending) => {
           answer = running.swap_remove(index) else panic("a child exits only once")
           outcomes[index] = conclude(plan.sites[index], answer, ending)
+          is_out_of_room = false
         }
       }
     }
@@ -146,7 +156,7 @@ spec fn is_tracked(
   }
 }
 
-fn start(edit calculators: Children<Int>, index: Int, plan: Plan) {
+fn start(site: Site, plan: Plan) -> exec.StartResult {
   options = exec.Start {
     input: :pipe,
     output: :pipe,
@@ -155,7 +165,16 @@ fn start(edit calculators: Children<Int>, index: Int, plan: Plan) {
     input_permit: exec.any_input(),
   }
 
-  started = exec.start(command_for(plan.sites[index], plan), options)
+  exec.start(command_for(site, plan), options)
+}
+
+// Has a calculator timed, fed and read from.
+fn hand_over(
+  edit calculators: Children<Int>,
+  index: Int,
+  take started: exec.StartResult,
+  plan: Plan,
+) {
   if not calculators.add(index, started, plan.time_limit) { panic("a site is started only once") }
 
   // A calculator that didn't start takes no input, and is reported when it exits.
