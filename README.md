@@ -76,6 +76,8 @@ the calculators taking turns in any order:
   a window or is blank, and has at most 1,024 bytes. Its site is then covered in exactly the seconds
   of the span that those lines show, so no line is dropped. Such a calculator is always believed, if
   it prints fewer lines than `--max-windows`.
+- A calculator is stopped before its time limit only if it has printed a bad line, or more lines than
+  `--max-windows`.
 - Merged windows are sorted and disjoint, and those that touch are joined. Covered time, gaps and
   unknown time cover the span exactly, with no overlap.
 - A known site's gaps are exactly the seconds that its windows leave out. An unknown site is unknown

@@ -110,6 +110,11 @@ pub spec fn is_clean(ending: exec.RunResult) -> Bool {
   ending.status is :exited(0) and ending.complete
 }
 
+// Whether the output so far has a line that can't be read, or more lines than the limit on windows.
+pub spec fn has_cause_to_stop(output: [u8], max_windows: MaxWindows) -> Bool {
+  is_beyond_repair(output) or ended_lines(output).size > max_windows
+}
+
 // Whether this is what a site should get, if its calculator printed `output` and then ended so.
 pub spec fn is_faithful(
   outcome: Outcome,
@@ -140,6 +145,7 @@ pub fn Answer.new(span: Span, max_windows: MaxWindows) -> Answer {
 pub fn Answer.add_output(edit self, chunk: [u8]) {
   claim @output == old @output + chunk
   claim @is_for(old @seen.span, old @seen.max_windows)
+  claim if @is_spoiled() { has_cause_to_stop(@output, @seen.max_windows) }
 
   var rest = chunk
   while not @is_spoiled() {

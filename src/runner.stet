@@ -4,7 +4,7 @@ import cli
 import exec { any_argument }
 import logging
 import tasks
-import ./answers { Answer, MaxWindows, is_faithful }
+import ./answers { Answer, MaxWindows, has_cause_to_stop, is_faithful }
 import ./coverage { Outcome }
 import ./sites { Site }
 import ./windows { Span }
@@ -74,6 +74,11 @@ pub fn run(plan: Plan) -> List<Outcome> {
     if child is :failed(:too_many | :busy | :full) {
       ended_count(events()) == Children<Int>.add.calls.size
     }
+  }
+
+  // The sweep doesn't make a site unknown itself, by stopping a calculator without cause.
+  claim before Children<Int>.stop(_, key) {
+    has_cause_to_stop(output_of(key, events()), plan.max_windows)
   }
 
   claim before exec.start(_, options) { options.group is :tree(grace) and grace <= 2s }
