@@ -15,8 +15,10 @@ pub fn render(all_sites: [Site], outcomes: [Outcome], span: Span) -> Text {
   spec var timelines = List<Timeline>()
   var report = "Span: {describe(Window { start: span.start, end: span.end })}\n"
   for index, site in all_sites {
-    // The text so far is that of the true timelines of the sites that are done.
+    // The text so far is that of one timeline for each site that's done.
     invariant timelines.size == index
+
+    // Each of those timelines is true to its site.
     invariant every done in 0..index { is_of_site(timelines[done], outcomes[done], span) }
     invariant report == span_line(span) + site_sections(all_sites, timelines)
 
