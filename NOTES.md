@@ -9,8 +9,17 @@
   their lengths, so one failed calculator turns all of the constellation's gaps into unknown time.
 - **How many windows may a site have?** SPEC.md sets no limit, but without one a calculator that
   prints ever new windows uses up the sweep's memory, and every site is lost. Taken as 1,000,000
-  separate windows, after which the site is unknown. `--max-windows` changes it. The limit is for
-  each site, so very many sites that each come close to it could still use up the memory.
+  separate windows, after which the site is unknown. `--max-windows` changes it.
+- **How large may a whole sweep be?** Taken as what fits in memory, since the report is built there
+  and takes about twice its own size. 1,000 sites with 26,000 gaps each take 3.2 GB, and a year of 48
+  low satellites can give a site 43,000. A larger sweep would need its report written in pieces.
+- **Does a time limit run on while the sweep is held up?** Taken as yes, as it goes by the clock. If
+  the sweep is suspended, or its log is piped to a pager that isn't reading, a healthy calculator
+  with much to print has to wait, and can be killed at its limit. Its site is then unknown. The other
+  choice is to stop the clock, and let a calculator that hangs run longer too.
+- **Does the sweep have to withstand a hostile calculator?** Taken as no, since it runs with the
+  operator's rights. One that sends SIGKILL to its parent, which watches it for the sweep, is unknown,
+  but the processes that it started outlive the sweep. Ruling that out would take a sandbox.
 - **Is a calculator believed if its helpers end just after it?** Taken as yes, within 2 s, since
   ordinary ones do, such as a Python pool's. But only the calculator's own exit code is seen. If it
   exits with 0 without waiting for a worker, and that crashes by then, the lost windows look like
@@ -27,6 +36,7 @@
 5. Unknown time is never counted as a gap, for a site or for the constellation.
 6. No gap is longer than the one that's reported as the longest.
 7. A calculator that hangs or misbehaves costs only its own site, and doesn't outlive the sweep.
+   A hostile one and a log that nobody reads are exceptions (see above).
 8. A site's outcome comes from its own calculator, and every line that a believed one printed counts.
 9. The built-in calculator finds the same passes as it would by trying every second.
 

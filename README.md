@@ -36,7 +36,7 @@ listed as unknown for the constellation, and not as a gap.
 
 | Option | What it sets |
 |-|-|
-| `--timeout 5m` | The time limit for each calculator, which is 1m by default |
+| `--timeout 5m` | The time limit for each calculator, which is 1m by default. It runs on while the sweep is suspended |
 | `--jobs 8` | How many run at once, which is one for each CPU by default |
 | `--max-windows 5000000` | How many separate windows a site may have before it's unknown, which is 1,000,000 by default |
 | `--calculator ./mine` | A calculator of your own |
@@ -117,5 +117,5 @@ cases in the tests take 12 steps.
 - That a calculator with more lines than `--max-windows` is believed if they merge into few enough.
 - How a time is spelled. The proof of the report takes that from Stet's `time`, less the ".000".
 - Memory in bytes. test/flood.py keeps three endless floods under 300 MB. The report is built in
-  memory, so each site that's believed with 1,000,000 gaps adds about 125 MB. Nothing limits the
-  memory that a calculator uses itself.
+  memory, at about 125 bytes a gap, so 1,000 sites with 26,000 gaps each take over 3 GB. Nothing
+  limits the memory that a calculator uses itself.
