@@ -1,46 +1,31 @@
 # Notes
 
 ## Open questions
-- **What is a gap of the constellation as a whole?** Taken as a time when *no* site has a satellite
-  in view, since SPEC.md merges the sites' windows into these gaps. The other reading is a time when
-  *some* site has none. Each site's own gaps answer that.
-- **Can the constellation have a gap while a site is unknown?** Taken as no, since that site may
-  have had a satellite in view. The times that no other site covers are listed as unknown, with
-  their lengths, so one failed calculator turns all of the constellation's gaps into unknown time.
-- **How many windows may a site have?** SPEC.md sets no limit, but without one a calculator that
-  prints ever new windows uses up the sweep's memory, and every site is lost. Taken as 1,000,000
-  separate windows, after which the site is unknown. `--max-windows` changes it.
-- **How large may a whole sweep be?** Taken as what fits in memory, since the report is built there
-  and takes about twice its own size. 1,000 sites with 26,000 gaps each take 3.2 GB, and a year of 48
-  low satellites can give a site 43,000. A larger sweep would need its report written in pieces.
-- **Does a time limit run on while the sweep is held up?** Taken as yes, as it goes by the clock. If
-  the sweep is suspended, or its log is piped to a pager that isn't reading, a healthy calculator
-  with much to print has to wait, and can be killed at its limit. Its site is then unknown. The other
-  choice is to stop the clock, and let a calculator that hangs run longer too.
-- **Does the sweep have to withstand a hostile calculator?** Taken as no, since it runs with the
-  operator's rights. One that sends SIGKILL to its parent, which watches it for the sweep, is unknown,
-  but the processes that it started outlive the sweep. Ruling that out would take a sandbox.
-- **Is a calculator believed if its helpers end just after it?** Taken as yes, within 2 s, since
-  ordinary ones do, such as a Python pool's. But only the calculator's own exit code is seen. If it
-  exits with 0 without waiting for a worker, and that crashes by then, the lost windows look like
-  gaps. The other choice marks such ordinary calculators unknown, some of them at random.
-- **Who supplies the calculator, and what format do the elements have?** SPEC.md doesn't say. The
-  program has a calculator of its own, which reads Keplerian elements from CSV, since a planned
-  constellation has no TLEs yet. An operator can name another, which may read any format.
+None.
 
 ## Rules that must always hold
 1. A site's merged windows are sorted and disjoint, and two that touch are joined.
 2. Merging neither loses nor invents a second of visibility inside the span, and keeps none outside.
-3. A site's windows and gaps cover the span exactly, with no overlap.
+3. A site's windows and gaps cover the span exactly, with no overlap. For `check`, its contacts do
+   so in place of its windows.
 4. A site whose calculator was killed or crashed is unknown for the whole span, whatever it printed.
 5. Unknown time is never counted as a gap, for a site or for the constellation.
 6. No gap is longer than the one that's reported as the longest.
 7. A calculator that hangs or misbehaves costs only its own site, and doesn't outlive the sweep.
-   A hostile one and a log that nobody reads are exceptions (see above).
+   A hostile one and a log that nobody reads are exceptions (see the limits below).
 8. A site's outcome comes from its own calculator, and every line that a believed one printed counts.
 9. The built-in calculator finds the same passes as it would by trying every second.
+10. A verdict of `meets` or `fails` would stand whatever the unknown sites had seen, and it's
+    `undecided` only when they could tip it.
+11. Covered, gap and unknown seconds add up to the span, and `check`'s report and table agree.
+12. Without `--min-contact`, `check` judges exactly the gaps and unknown time that `run` lists.
 
 ## Other rules
+- The constellation has a gap when *no* site has a satellite in view, or for `check`, a contact.
+- The constellation has no gap while a site is unknown. The times that no other site covers are
+  unknown, so one failed calculator turns all of its gaps into unknown time.
+- The program has a calculator of its own, which reads Keplerian elements from CSV. An operator can
+  name another, which may read any format.
 - A satellite is in view for a second if it's at or above the minimum elevation as that second
   begins. Times are UTC without leap seconds, and the span has to be whole seconds in the years 0 to
   9999.
@@ -52,6 +37,9 @@
 - A calculator's time limit counts from its own start, and a failed one isn't run again.
 - If the system is short of files, processes or memory to start a calculator, its site waits until
   another calculator ends, so fewer than `--jobs` may run. It's unknown if none is running.
+- A calculator is believed if its helpers end within 2 s after it. Only its own exit code is seen, so
+  if it exits with 0 without waiting for a worker, and that crashes by then, the lost windows look
+  like gaps.
 - A site is also unknown if its calculator can't be started, leaves a process running for 2 s after
   it exits, or prints a line that isn't a window. That includes a window that ends before it starts,
   and a line of over 1,024 bytes before its line feed. Blank lines and empty windows are ignored.
@@ -61,3 +49,29 @@
 - A calculator that exits with 0 and prints nothing saw nothing, so its whole span is a gap.
 - A calculator's standard error is shown only if it fails, and then just the last 500 bytes.
 - A sweep that's ended by a signal while its calculators run prints no report.
+
+### Checking against a limit
+- A site's merged window is a contact if it lasts at least `--min-contact`, or touches the span's
+  start or end. Only contacts count as covered, and short windows at different sites don't add up.
+  `--max-windows` counts the short ones too.
+- Only time inside the span is judged. A site or the constellation `fails` if a gap is longer than
+  its limit, is `undecided` if a stretch of unknown time is, and otherwise `meets` it. So an unknown
+  site meets a limit that's as long as the span, though the exit code still tells of it.
+- A site's limit is its `max_gap_s`, or `--max-gap` if that's blank or missing. The constellation's
+  is always `--max-gap`. `run` ignores the column, whatever it holds.
+- `max_gap_s` may be written as `600` or `600.0`, and has to fit in 64 bits.
+- Shares are rounded down, so that 100.00% means every second.
+- The table has names as they are, even one that a spreadsheet would take for a formula.
+- `check` exits with 4 if any verdict is `fails`, even if a site is unknown. Codes 2 and 3 come first.
+
+### Limits
+- A site may have 1,000,000 separate windows, after which it's unknown, so that one calculator can't
+  use up the sweep's memory. `--max-windows` changes that.
+- A whole sweep has to fit in memory, since the report is built there and takes about twice its own
+  size. For `run`, 1,000 sites with 26,000 gaps each take 3.2 GB, and a year of 48 low satellites can
+  give a site 43,000.
+- A time limit goes by the clock. If the sweep is suspended, or its log is piped to a pager that isn't
+  reading, a healthy calculator with much to print has to wait, and can be killed at its limit. Its
+  site is then unknown.
+- The sweep needn't withstand a hostile calculator, which runs with the operator's rights. One that
+  sends SIGKILL to its parent is unknown, but the processes that it started outlive the sweep.
