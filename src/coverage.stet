@@ -46,6 +46,17 @@ pub spec fn is_of_constellation(timeline: Timeline, sites: [Outcome], span: Span
   }
 }
 
+// Returns the outcome with only its contacts, which are the merged windows that can be used.
+pub fn contacts_only(site: Outcome, span: Span, min_contact: Int) -> Outcome {
+  :known(printed) = site else return :unknown
+  :known(merge(printed, span).filter(window => is_contact(window, span, min_contact)))
+}
+
+// A window at either end of the span may go on outside it, so it isn't known to be too short.
+fn is_contact(window: Window, span: Span, min_contact: Int) -> Bool {
+  window.length() >= min_contact or window.start == span.start or window.end == span.end
+}
+
 pub fn of_site(site: Outcome, span: Span) -> Timeline {
   claim is_of_site(result, site, span)
 

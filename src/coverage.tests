@@ -35,3 +35,17 @@ test "the lengths add up to the span's, whatever the calculators print" (
   parts = timeline.covered + timeline.gaps + timeline.unknown
   expect parts.sum(part => part.length()) == any_span.length()
 }
+
+test "a window is a contact if it's long enough, once it's merged" {
+  site = known([(12, 15), (16, 18), (22, 24), (20, 22)])
+  expect contacts_only(site, span, 0) == known([(12, 15), (16, 18), (20, 24)])
+  expect contacts_only(site, span, 3) == known([(12, 15), (20, 24)])
+  expect contacts_only(site, span, 4) == known([(20, 24)])
+  expect contacts_only(site, span, 5) == known([])
+  expect contacts_only(:unknown, span, 5) == :unknown
+}
+
+test "a short window is a contact only if it touches an end of the span" {
+  expect contacts_only(known([(10, 11), (29, 99)]), span, 999) == known([(10, 11), (29, 30)])
+  expect contacts_only(known([(0, 10), (11, 12), (28, 29), (30, 99)]), span, 2) == known([])
+}
