@@ -1,12 +1,15 @@
-// The command line. `sweep run` makes the report, and starts `sweep visibility` for each site.
+// The command line. `sweep run` lists the gaps, and `sweep check` judges them. Both start
+// `sweep visibility` for each site.
 import cli
 import io
 import unix
 import ./answers { MaxWindows }
+import ./check_report
 import ./orbits
 import ./report
 import ./runner { Plan }
 import ./sites { Site }
+import ./verdicts { Requirement }
 import ./visibility
 import ./windows { Second, Span, Window }
 import ./wording { is_report }
@@ -14,6 +17,8 @@ import ./wording { is_report }
 // Finds the times when ground sites have no satellite in view.
 type Action =
   | run(sites: cli.File, elements: cli.File, RunOptions)  // report the gaps
+  // judge the gaps against a limit
+  | check(sites: cli.File, elements: cli.File, RunOptions, CheckOptions)
   | visibility(VisibilityOptions)  // print one site's windows, given elements on standard input
 
 Action is cli.Cli
@@ -36,6 +41,14 @@ type WholeSecond = Moment
 
 type TimeLimit = Duration where it > 0s, "must be more than 0s"
 
+data CheckOptions {
+  max_gap: Length,           // the longest gap allowed, for the constellation and each site
+  min_contact: Length = 0s,  // the shortest usable window
+}
+
+type Length = Duration
+  where it >= 0s and it.micros() % 1_000_000 == 0, "must be whole seconds, 0 or more"
+
 data VisibilityOptions {
   site: sites.Name,                // the site's name
   latitude: sites.Latitude,        // in degrees north
@@ -48,6 +61,7 @@ data VisibilityOptions {
 const some_sites_unknown: u8 = 1
 const bad_input: u8 = 2
 const output_lost: u8 = 3
+const gap_too_long: u8 = 4
 
 fn run_sweep(sites_file: cli.File, elements_file: cli.File, options: RunOptions) -> u8 {
   // The sweep is of the sites, the elements, the span and the limits that the operator gave.
@@ -87,7 +101,48 @@ fn run_sweep(sites_file: cli.File, elements_file: cli.File, options: RunOptions)
     return io.report(bad_input, "sweep: the elements: {e}")
   }
 
-  plan = Plan {
+  plan = plan_for(ground_sites, elements, options)
+  outcomes = runner.run(plan)
+  io.write_stdout(report.render(plan.sites, outcomes, plan.span)) catch e {
+    return io.report(output_lost, "sweep: the output is incomplete: {e}")
+  }
+
+  if outcomes.has(:unknown) { some_sites_unknown } else { 0 }
+}
+
+fn check_sweep(
+  sites_file: cli.File,
+  elements_file: cli.File,
+  options: RunOptions,
+  check: CheckOptions,
+) -> u8 {
+  ground_sites = sites.parse(io.read_text(sites_file.path())) catch e {
+    return io.report(bad_input, "sweep: the sites: {e}")
+  }
+
+  elements = read_elements(elements_file, options) catch e {
+    return io.report(bad_input, "sweep: the elements: {e}")
+  }
+
+  requirement = Requirement {
+    max_gap: check.max_gap.seconds(),
+    own_limits: List.filled(ground_sites.size, none),
+    min_contact: check.min_contact.seconds(),
+  }
+
+  plan = plan_for(ground_sites, elements, options)
+  outcomes = runner.run(plan)
+  findings = verdicts.judge(outcomes, plan.span, requirement)
+  io.write_stdout(check_report.render(plan.sites, findings, plan.span)) catch e {
+    return io.report(output_lost, "sweep: the output is incomplete: {e}")
+  }
+
+  if findings.has_failure() { return gap_too_long }
+  if outcomes.has(:unknown) { some_sites_unknown } else { 0 }
+}
+
+fn plan_for(take ground_sites: List<Site>, take elements: List<u8>, options: RunOptions) -> Plan {
+  Plan {
     sites: ground_sites,
     elements,
     span: Span { start: options.start.seconds(), end: options.end.seconds() },
@@ -96,13 +151,6 @@ fn run_sweep(sites_file: cli.File, elements_file: cli.File, options: RunOptions)
     time_limit: options.timeout,
     max_windows: options.max_windows,
   }
-
-  outcomes = runner.run(plan)
-  io.write_stdout(report.render(plan.sites, outcomes, plan.span)) catch e {
-    return io.report(output_lost, "sweep: the output is incomplete: {e}")
-  }
-
-  if outcomes.has(:unknown) { some_sites_unknown } else { 0 }
 }
 
 // A mistake that would crash every built-in calculator is reported once, before any starts. An
@@ -164,6 +212,8 @@ fn main() -> u8 {
   action = cli.read<Action>("sweep") catch e { return cli.report(e) }
   match action {
     :run(sites_file, elements_file, options) => run_sweep(sites_file, elements_file, options)
+    :check(sites_file, elements_file, options, check) =>
+      check_sweep(sites_file, elements_file, options, check)
     :visibility(options) => print_windows(options)
   }
 }

@@ -288,3 +288,105 @@ test "bad options and files are refused before any calculator starts" {
     expect refusal(first_minute) == "sweep: the sites: it has no sites\n"
   })
 }
+
+// Runs a scene on a machine that has these sites, and four satellites.
+fn with_polar_orbits(sites_text: Str, scene: fn()) {
+  var elements = copy elements_header
+  for angles in ["0,0,0", "0,0,180", "90,0,90", "90,0,270"] {
+    elements.add("polar,2027-01-07T00:00:00Z,7178,0.001,98.6,{angles}\n")
+  }
+
+  files: [(Str, [u8])] = [("sites", sites_text.bytes), ("elements", elements.bytes)]
+  scenarios.run(main, autostart: false, files: files, other_programs: _ => main(), scene)
+}
+
+const svalbard = "Svalbard,78.23,15.39,5"
+const fairbanks = "Fairbanks,64.86,-147.85,10"
+const arctic = "{sites_header}{svalbard}\n{fairbanks}\n"
+const check_until = "check sites elements --start 2027-01-07T03:00:00Z --end 2027-01-07T03"
+
+test "a check passes if no gap is longer than the limit" {
+  with_polar_orbits(arctic, () => {
+    result = run_command("{check_until}:40:00Z --max-gap 1085s")
+    expect result.exit_code == 0 and result.stderr == ""
+    expect result.stdout == """
+      Span: 2027-01-07T03:00:00Z to 2027-01-07T03:40:00Z  2,400 s
+
+      Site Svalbard: meets, limit 1,085 s, 30.45% covered, longest gap 919 s
+      Site Fairbanks: meets, limit 1,085 s, 23.66% covered, longest gap 1,085 s
+      Constellation: meets, limit 1,085 s, 40.50% covered, longest gap 739 s
+
+      Sites: meets 2, fails 0, undecided 0
+
+      """
+  })
+}
+
+test "the constellation can meet its limit while a site is unknown" {
+  with_polar_orbits(arctic, () => {
+    result = run_command("{check_until}:30:00Z --max-gap 1085s --max-windows 1")
+    expect result.exit_code == 1 and result.stderr.contains("Svalbard")
+    expect result.stdout == """
+      Span: 2027-01-07T03:00:00Z to 2027-01-07T03:30:00Z  1,800 s
+
+      Site Svalbard: undecided, limit 1,085 s, unknown for the whole span
+        unknown  2027-01-07T03:00:00Z to 2027-01-07T03:30:00Z  1,800 s
+      Site Fairbanks: meets, limit 1,085 s, 18.77% covered, longest gap 1,085 s
+      Constellation: meets, limit 1,085 s, at least 18.77% covered, longest unknown 1,085 s
+
+      Sites: meets 1, fails 0, undecided 1
+
+      """
+  })
+}
+
+test "a failure outranks an unknown site in the exit code" {
+  with_polar_orbits(arctic, () => {
+    result = run_command("{check_until}:30:00Z --max-gap 10m --max-windows 1")
+    expect result.exit_code == 4 and result.stderr.contains("Svalbard")
+    expect result.stdout == """
+      Span: 2027-01-07T03:00:00Z to 2027-01-07T03:30:00Z  1,800 s
+
+      Site Svalbard: undecided, limit 600 s, unknown for the whole span
+        unknown  2027-01-07T03:00:00Z to 2027-01-07T03:30:00Z  1,800 s
+      Site Fairbanks: fails, limit 600 s, 18.77% covered, longest gap 1,085 s
+        over     2027-01-07T03:00:00Z to 2027-01-07T03:18:05Z  1,085 s
+      Constellation: undecided, limit 600 s, at least 18.77% covered, longest unknown 1,085 s
+        unknown  2027-01-07T03:00:00Z to 2027-01-07T03:18:05Z  1,085 s
+
+      Sites: meets 0, fails 1, undecided 1
+
+      """
+  })
+}
+
+const check_minute = first_minute.replace("run", "check")
+
+test "an unknown site sets the exit code even if its limit is as long as the span" {
+  with_three_sites(() => {
+    for site in ["a", "b", "c"] {
+      script(site, [], code: if site == "b" { 9 } else { 0 })
+    }
+
+    result = run_command("{check_minute} --calculator calc --max-gap 1m")
+    expect result.exit_code == 1 and result.stdout.ends_with("meets 3, fails 0, undecided 0\n")
+  })
+}
+
+test "a check refuses bad times and files before any calculator starts" {
+  with_three_sites(() => {
+    expect refusal(check_minute).contains("--max-gap")
+    for bad in ["-1s", "1.5s", "1ms", "60", "soon", ""] {
+      expect refusal("{check_minute} --max-gap={bad}").contains("--max-gap")
+      expect refusal("{check_minute} --max-gap 1m --min-contact={bad}").contains("--min-contact")
+    }
+
+    expect refusal("{first_minute} --max-gap 1m").contains("unknown option")
+    valid = "{check_minute} --max-gap 1m"
+    expect refusal("{valid} --end 1970-01-01T00:00:00Z").contains("after --start")
+    write_file("elements", elements_header)
+    expect refusal(valid) == "sweep: the elements: it has no satellites\n"
+    write_file("sites", sites_header)
+    expect refusal(valid) == "sweep: the sites: it has no sites\n"
+  })
+}

@@ -13,7 +13,7 @@ pub fn render(all_sites: [Site], outcomes: [Outcome], span: Span) -> Text {
   claim is_report(result, all_sites, outcomes, span)
 
   spec var timelines = List<Timeline>()
-  var report = "Span: {describe(Window { start: span.start, end: span.end })}\n"
+  var report = heading(span)
   for index, site in all_sites {
     // The text so far is that of one timeline for each site that's done.
     invariant timelines.size == index
@@ -31,6 +31,12 @@ pub fn render(all_sites: [Site], outcomes: [Outcome], span: Span) -> Text {
   report
 }
 
+pub fn heading(span: Span) -> Text {
+  claim result == span_line(span)
+
+  "Span: {describe(Window { start: span.start, end: span.end })}\n"
+}
+
 fn section(title: Str, timeline: Timeline) -> Text {
   claim result == section_text(title, timeline)
 
@@ -41,7 +47,7 @@ fn section(title: Str, timeline: Timeline) -> Text {
   text
 }
 
-fn add_rows(edit text: Text, label: Str, windows: [Window]) {
+pub fn add_rows(edit text: Text, label: Str, windows: [Window]) {
   claim text == old text + rows(label, windows)
 
   for window in windows { text.add("{label}{describe(window)}\n") }
@@ -67,7 +73,7 @@ fn describe(window: Window) -> Text {
   "{timestamp(window.start)} to {timestamp(window.end)}  {seconds(window.length())}"
 }
 
-fn seconds(count: Int) -> Text { "{count.with_commas()} s" }
+pub fn seconds(count: Int) -> Text { "{count.with_commas()} s" }
 
 fn timestamp(second: Second) -> Text {
   claim result == time_text(second)

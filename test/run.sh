@@ -117,6 +117,11 @@ code=0
 "$PROGRAM" run sites.csv large $options > /dev/full 2> err || code=$?
 test "$code" -eq 3
 
+# Nor is it taken for a verdict.
+code=0
+"$PROGRAM" check sites.csv large $options --max-gap 0s > /dev/full 2> err || code=$?
+test "$code" -eq 3
+
 # A calculator gets its input without waiting for all of the others to be started.
 write_sites first $(seq 500) last
 echo elements > small
