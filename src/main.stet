@@ -42,7 +42,7 @@ type WholeSecond = Moment
 type TimeLimit = Duration where it > 0s, "must be more than 0s"
 
 data CheckOptions {
-  max_gap: Length,           // the longest gap allowed, for the constellation and each site
+  max_gap: Length,           // the longest gap allowed, unless a site has its own max_gap_s
   min_contact: Length = 0s,  // the shortest usable window
 }
 
@@ -116,7 +116,7 @@ fn check_sweep(
   options: RunOptions,
   check: CheckOptions,
 ) -> u8 {
-  ground_sites = sites.parse(io.read_text(sites_file.path())) catch e {
+  (ground_sites, own_limits) = sites.parse_with_limits(io.read_text(sites_file.path())) catch e {
     return io.report(bad_input, "sweep: the sites: {e}")
   }
 
@@ -126,7 +126,7 @@ fn check_sweep(
 
   requirement = Requirement {
     max_gap: check.max_gap.seconds(),
-    own_limits: List.filled(ground_sites.size, none),
+    own_limits,
     min_contact: check.min_contact.seconds(),
   }
 

@@ -390,3 +390,70 @@ test "a check refuses bad times and files before any calculator starts" {
     expect refusal(valid) == "sweep: the sites: it has no sites\n"
   })
 }
+
+// Returns the two arctic sites, with these cells for their own limits.
+fn arctic_with_limits(first: Str, second: Str) -> Text {
+  "{sites_header.trim()},max_gap_s\n{svalbard},{first}\n{fairbanks},{second}\n"
+}
+
+test "a site may have its own limit, and a pass that's too short ends no gap" {
+  with_polar_orbits(arctic_with_limits("919", ""), () => {
+    result = run_command("{check_until}:40:00Z --max-gap 12m --min-contact 385s")
+    expect result.exit_code == 4 and result.stderr == ""
+    expect result.stdout == """
+      Span: 2027-01-07T03:00:00Z to 2027-01-07T03:40:00Z  2,400 s
+
+      Site Svalbard: meets, limit 919 s, 30.45% covered, longest gap 919 s
+      Site Fairbanks: fails, limit 720 s, 9.58% covered, longest gap 2,170 s
+        over     2027-01-07T03:00:00Z to 2027-01-07T03:36:10Z  2,170 s
+      Constellation: fails, limit 720 s, 40.04% covered, longest gap 750 s
+        over     2027-01-07T03:05:46Z to 2027-01-07T03:18:16Z  750 s
+
+      Sites: meets 1, fails 1, undecided 0
+
+      """
+  })
+}
+
+test "a pass that's one second too short is dropped, but not one at an end of the span" {
+  with_polar_orbits(arctic_with_limits("", "3600"), () => {
+    result = run_command("{check_until}:40:00Z --max-gap 30m --min-contact 386s")
+    expect result.exit_code == 4 and result.stderr == ""
+    expect result.stdout == """
+      Span: 2027-01-07T03:00:00Z to 2027-01-07T03:40:00Z  2,400 s
+
+      Site Svalbard: fails, limit 1,800 s, 14.41% covered, longest gap 2,054 s
+        over     2027-01-07T03:05:46Z to 2027-01-07T03:40:00Z  2,054 s
+      Site Fairbanks: meets, limit 3,600 s, 9.58% covered, longest gap 2,170 s
+      Constellation: fails, limit 1,800 s, 24.00% covered, longest gap 1,824 s
+        over     2027-01-07T03:05:46Z to 2027-01-07T03:36:10Z  1,824 s
+
+      Sites: meets 1, fails 1, undecided 0
+
+      """
+  })
+}
+
+test "a limit may be 0, or as long as the span" {
+  with_polar_orbits(arctic_with_limits("", "300"), () => {
+    result = run_command("{check_until}:05:00Z --max-gap 0s")
+    expect result.exit_code == 0 and result.stderr == ""
+    expect result.stdout == """
+      Span: 2027-01-07T03:00:00Z to 2027-01-07T03:05:00Z  300 s
+
+      Site Svalbard: meets, limit 0 s, 100.00% covered, no gaps
+      Site Fairbanks: meets, limit 300 s, 0.00% covered, longest gap 300 s
+      Constellation: meets, limit 0 s, 100.00% covered, no gaps
+
+      Sites: meets 2, fails 0, undecided 0
+
+      """
+  })
+}
+
+test "check refuses a site's bad limit, and run ignores it" {
+  with_polar_orbits(arctic_with_limits("600", "-1"), () => {
+    expect refusal("{check_until}:40:00Z --max-gap 10m").contains("max_gap_s")
+    expect run_command("{check_until.replace("check", "run")}:40:00Z").exit_code == 0
+  })
+}

@@ -1,6 +1,8 @@
 // Reads the list of ground sites.
 import csv
 import error
+import format
+import ./verdicts { Limit }
 
 // A name is printed in the report, where a line break could pass for another site's line.
 pub type Name = Text
@@ -22,21 +24,45 @@ RepeatedName is Shown {
   fn text(self) -> LogLine { "two sites are named {@name}" }
 }
 
+pub spec fn is_valid_list(sites: [Site]) -> Bool {
+  sites.size > 0 and every j in 0..sites.size {
+    every i in 0..j { sites[i].name != sites[j].name }
+  }
+}
+
 // Reads a CSV file that has at least one site, and no name twice.
 pub fn parse(text: Str) -> List<Site> {
-  claim if succeeds {
-    result.size > 0 and every j in 0..result.size {
-      every i in 0..j { result[i].name != result[j].name }
-    }
-  }
+  claim if succeeds { is_valid_list(result) }
 
   sites = csv.decode<Site>(text, ',', csv.RecordOptions { trim_cells: true })
+  check_list(sites)
+  sites
+}
+
+// A limit is read along with its site. Read by itself, a blank row would pass for a blank limit,
+// and the later limits would go to the wrong sites.
+data Row { site: format.Flat<Site>, max_gap_s: Limit? }
+
+Row is csv.Csv
+
+// Like `parse`, but also returns each site's own limit, if it has one.
+pub fn parse_with_limits(text: Str) -> (List<Site>, List<Limit?>) {
+  claim if succeeds { is_valid_list(result.0) and result.1.size == result.0.size }
+
+  options = csv.RecordOptions { trim_cells: true, allow_missing: ["max_gap_s"] }
+  rows = csv.decode<Row>(text, ',', options)
+  sites = rows.map(row => row.site.value)
+  check_list(sites)
+  (sites, rows.map(row => row.max_gap_s))
+}
+
+fn check_list(sites: [Site]) {
+  claim if succeeds { is_valid_list(sites) }
+
   error.check(not sites.is_empty(), "it has no sites")
 
   var names = Set<Text>()
   for site in sites {
     if not names.add(site.name) { fail RepeatedName { name: site.name } }
   }
-
-  sites
 }

@@ -21,3 +21,28 @@ test "a list that can't be swept is refused" {
   expect problem_with("{header}a,nan,0,0\n").contains("latitude")
   expect problem_with("name,latitude,longitude\na,0,0\n").contains("min_elevation")
 }
+
+const limits_header = "name,latitude,longitude,min_elevation,max_gap_s\n"
+
+test "each site has its own limit or none, even after a blank row" {
+  text = "{limits_header}a,0,0,0,0\n,,,,\nb,0,0,0, 600 \nc,0,0,0, \nd,0,0,0,7.0\n"
+  (sites, limits) = parse_with_limits(text)
+  expect sites == parse(text) and limits == [0, 600, none, 7]
+  expect parse_with_limits("{header}a,0,0,0\n").1 == [none]
+}
+
+fn problem_with_limits(text: Str) -> Text {
+  _ = parse_with_limits(text) catch e { return "{e}" }
+  "none"
+}
+
+test "a bad limit is refused, but only where limits are read" {
+  text = "{limits_header}a,0,0,0,{each("-1", "1.5", "10m", "none", "9223372036854775808")}\n"
+  expect problem_with_limits(text).starts_with("max_gap_s: must be")
+  expect problem_with(text) == "none"
+}
+
+test "reading limits refuses the same lists in the same words" {
+  text = each("", "name\n", header) + each("", "a,0,0,0\na,1,1,1\n", " ,0,0,0\n", "a,91,0,0\n")
+  expect problem_with(text) != "none" and problem_with_limits(text) == problem_with(text)
+}
