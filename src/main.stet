@@ -5,6 +5,7 @@ import io
 import unix
 import ./answers { MaxWindows }
 import ./check_report
+import ./check_table
 import ./orbits
 import ./report
 import ./runner { Plan }
@@ -44,6 +45,7 @@ type TimeLimit = Duration where it > 0s, "must be more than 0s"
 data CheckOptions {
   max_gap: Length,           // the longest gap allowed, unless a site has its own max_gap_s
   min_contact: Length = 0s,  // the shortest usable window
+  csv: Bool,                 // print a table in place of the report
 }
 
 type Length = Duration
@@ -133,7 +135,13 @@ fn check_sweep(
   plan = plan_for(ground_sites, elements, options)
   outcomes = runner.run(plan)
   findings = verdicts.judge(outcomes, plan.span, requirement)
-  io.write_stdout(check_report.render(plan.sites, findings, plan.span)) catch e {
+  output = if check.csv {
+    check_table.render(plan.sites, findings)
+  } else {
+    check_report.render(plan.sites, findings, plan.span)
+  }
+
+  io.write_stdout(output) catch e {
     return io.report(output_lost, "sweep: the output is incomplete: {e}")
   }
 

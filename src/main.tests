@@ -457,3 +457,35 @@ test "check refuses a site's bad limit, and run ignores it" {
     expect run_command("{check_until.replace("check", "run")}:40:00Z").exit_code == 0
   })
 }
+
+test "the table quotes names, and leaves empty what nobody knows" {
+  quoted = arctic_with_limits("", "1085").replace("Fairbanks", `"Fairbanks, ""North"""`)
+  with_polar_orbits("{quoted}Singapore,1.35,103.82,60,\n", () => {
+    result = run_command("{check_until}:30:00Z --max-gap 10m --max-windows 1 --csv")
+    expect result.exit_code == 4 and result.stderr.contains("Svalbard")
+    expect result.stdout == """
+      kind,name,verdict,limit_s,covered_s,gap_s,unknown_s,gaps,over,longest_gap_s
+      site,Svalbard,undecided,600,0,0,1800,,,
+      site,"Fairbanks, ""North""\",meets,1085,338,1462,0,2,0,1085
+      site,Singapore,fails,600,0,1800,0,1,1,1800
+      constellation,,undecided,600,338,0,1462,,,
+
+      """
+  })
+}
+
+test "the table has 0 for no gaps, even while another site is unknown" {
+  with_three_sites(() => {
+    script("a", [:stdout("0 60\n")])
+    script("b", [], code: 9)
+    script("c", [:stdout("5 10\n16 50\n")])
+    result = run_command("{check_minute} --calculator calc --max-gap 5s --csv")
+    expect result.exit_code == 4
+      and result.stdout.lines()[1..] == [
+        "site,a,meets,5,60,0,0,0,0,0",
+        "site,b,undecided,5,0,0,60,,,",
+        "site,c,fails,5,39,21,0,3,2,10",
+        "constellation,,meets,5,60,0,0,0,0,0",
+      ]
+  })
+}
