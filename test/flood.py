@@ -18,14 +18,18 @@ with open("calculator", "w") as file:
 os.chmod("calculator", 0o755)
 
 
-def sweep(*sites):
-    """Returns the exit code, the first line of each section, and the log, for a span of a year."""
+def sweep_a_year(action, sites, *options):
     with open("sites.csv", "w") as file:
         file.write("name,latitude,longitude,min_elevation\n")
         file.writelines(f"{site},0,0,0\n" for site in sites)
-    command = [os.environ["PROGRAM"], "run", "sites.csv", "/dev/null", "--calculator=./calculator"]
+    command = [os.environ["PROGRAM"], action, "sites.csv", "/dev/null", "--calculator=./calculator"]
     command += ["--start=1970-01-01T00:00:00Z", "--end=1971-01-01T00:00:00Z", "--jobs=4"]
-    done = subprocess.run(command, capture_output=True, text=True)
+    return subprocess.run([*command, *options], capture_output=True, text=True)
+
+
+def sweep(*sites):
+    """Returns run's exit code, the first line of each section, and the log."""
+    done = sweep_a_year("run", sites)
     summaries = [section.partition("\n")[0] for section in done.stdout.split("\n\n")[1:]]
     return done.returncode, summaries, sorted(done.stderr.splitlines())
 
@@ -48,3 +52,9 @@ assert megabytes < 300, f"the sweep took {megabytes} MB"
 all_gaps = "1,000,000 gaps, 30,536,000 s in all"
 largest = sweep("largest")
 assert largest == (0, [f"Site largest: {all_gaps}", f"Constellation: {all_gaps}"], []), largest
+
+# check lists each of those gaps twice, and they all join once the short windows are dropped.
+done = sweep_a_year("check", ["largest"], "--max-gap=0s")
+assert (done.returncode, done.stdout.count("\n  over ")) == (4, 2_000_000), done.stderr
+done = sweep_a_year("check", ["largest"], "--max-gap=0s", "--min-contact=2s", "--csv")
+assert done.stdout.splitlines()[1] == "site,largest,fails,0,1,31535999,0,1,1,31535999", done.stdout
