@@ -46,14 +46,16 @@ pub fn Findings.has_failure(self) -> Bool {
 pub fn judge(outcomes: [Outcome], span: Span, requirement: Requirement) -> Findings {
   require requirement.own_limits.size == outcomes.size
 
-  var usable = List<Outcome>(), sites = List<Finding>()
-  for index, outcome in outcomes {
-    contacts = coverage.contacts_only(outcome, span, requirement.min_contact)
+  usable = outcomes.map(site => coverage.contacts_only(site, span, requirement.min_contact))
+
+  // Merging every site's contacts takes the most memory, so it's done before their gaps are kept.
+  whole = coverage.of_constellation(usable, span)
+
+  var sites = List<Finding>()
+  for index, site in usable {
     limit = requirement.own_limits[index] else requirement.max_gap
-    sites.push(Finding { timeline: coverage.of_site(contacts, span), limit })
-    usable.push(contacts)
+    sites.push(Finding { timeline: coverage.of_site(site, span), limit })
   }
 
-  timeline = coverage.of_constellation(usable, span)
-  Findings { sites, constellation: Finding { timeline, limit: requirement.max_gap } }
+  Findings { sites, constellation: Finding { timeline: whole, limit: requirement.max_gap } }
 }
