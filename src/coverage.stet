@@ -1,5 +1,5 @@
 // Decides which seconds of the span are covered, which are gaps and which are unknown.
-import ./windows { Span, Window, covers, in_span, is_merged, merge, uncovered }
+import ./windows { Span, Window, covers, in_span, is_merged, merge, stretch_is_in_one, uncovered }
 
 // What came of one site's calculator. An unknown site keeps none of the windows that it printed.
 pub type Outcome = known(List<Window>) | unknown
@@ -46,10 +46,42 @@ pub spec fn is_of_constellation(timeline: Timeline, sites: [Outcome], span: Span
   }
 }
 
+// Whether the site has a satellite in view for all of the stretch, which is inside the span, and is
+// long enough or reaches an end of it.
+pub spec fn is_usable(site: Outcome, stretch: Window, span: Span, min_contact: Int) -> Bool {
+  span.start <= stretch.start < stretch.end <= span.end
+    and (every second in stretch.start..stretch.end { sees_a_satellite(site, second) })
+    and (stretch.end - stretch.start >= min_contact
+      or stretch.start == span.start
+      or stretch.end == span.end)
+}
+
+pub spec fn has_contact(site: Outcome, second: Int, span: Span, min_contact: Int) -> Bool {
+  any stretch: Window {
+    stretch.start <= second < stretch.end and is_usable(site, stretch, span, min_contact)
+  }
+}
+
 // Returns the outcome with only its contacts, which are the merged windows that can be used.
 pub fn contacts_only(site: Outcome, span: Span, min_contact: Int) -> Outcome {
+  claim (result is :unknown) == (site is :unknown)
+  claim every second: Int {
+    sees_a_satellite(result, second) == has_contact(site, second, span, min_contact)
+  }
+
   :known(printed) = site else return :unknown
-  :known(merge(printed, span).filter(window => is_contact(window, span, min_contact)))
+  merged = merge(printed, span)
+  contacts = merged.filter(window => is_contact(window, span, min_contact))
+  prove every window in contacts { is_usable(site, window, span, min_contact) }
+  prove every stretch: Window {
+    if is_usable(site, stretch, span, min_contact) {
+      any window in contacts { window.start <= stretch.start and stretch.end <= window.end }
+    }
+  } by {
+    stretch_is_in_one(merged, span, stretch.start, stretch.end)
+  }
+
+  :known(contacts)
 }
 
 // A window at either end of the span may go on outside it, so it isn't known to be too short.

@@ -88,6 +88,19 @@ pub fn uncovered(merged: [Window], span: Span) -> List<Window> {
   rest
 }
 
+// Merged windows don't touch, so a stretch of seconds that they cover lies in just one of them.
+pub proof fn stretch_is_in_one(merged: [Window], span: Span, from: Int, to: Int) {
+  require is_merged(merged, span), from < to
+  require every second in from..to { covers(merged, second) }
+  claim any window in merged { window.start <= from and to <= window.end }
+
+  prove covers(merged, from)
+
+  if merged.first_where(window => window.start <= from < window.end) is some(first) {
+    prove not covers(merged, first.end)
+  }
+}
+
 // How many of the seconds from `from` up to `to` are in a window, counting one at a time.
 pub spec fn seconds_covered(windows: [Window], from: Int, to: Int) -> Int {
   range_list(from, to).count(second => covers(windows, second))
