@@ -69,6 +69,12 @@ pub fn contacts_only(site: Outcome, span: Span, min_contact: Int) -> Outcome {
     sees_a_satellite(result, second) == has_contact(site, second, span, min_contact)
   }
 
+  claim if min_contact == 0 {
+    every second in span.start..span.end {
+      sees_a_satellite(result, second) == sees_a_satellite(site, second)
+    }
+  }
+
   :known(printed) = site else return :unknown
   merged = merge(printed, span)
   contacts = merged.filter(window => is_contact(window, span, min_contact))

@@ -1,6 +1,6 @@
 // Judges each site and the constellation against the longest gap that's allowed.
-import ./coverage { Outcome, Timeline }
-import ./windows { Span, Window }
+import ./coverage { Outcome, Timeline, has_contact, is_of_constellation, is_of_site }
+import ./windows { Span, Window, covers }
 
 // The length in seconds of the longest gap that's allowed.
 pub type Limit = Int where it >= 0, "must be 0 or more"
@@ -20,14 +20,31 @@ pub table Verdict | word: Str {
 // A site or the constellation, with only contacts counted as covered.
 pub data Finding { timeline: Timeline, limit: Limit }
 
+pub spec fn over_limit(windows: [Window], limit: Int) -> List<Window> {
+  windows.filter(window => window.end - window.start > limit)
+}
+
+pub spec fn due_verdict(finding: Finding) -> Verdict {
+  if any gap in finding.timeline.gaps { gap.end - gap.start > finding.limit } { return :failed }
+  if any stretch in finding.timeline.unknown { stretch.end - stretch.start > finding.limit } {
+    return :undecided
+  }
+
+  :met
+}
+
 pub fn Finding.long_gaps(self) -> List<Window> { longer_than(@timeline.gaps, @limit) }
 pub fn Finding.long_unknowns(self) -> List<Window> { longer_than(@timeline.unknown, @limit) }
 
 fn longer_than(windows: [Window], limit: Limit) -> List<Window> {
+  claim result == over_limit(windows, limit)
+
   windows.filter(window => window.length() > limit)
 }
 
 pub fn Finding.verdict(self) -> Verdict {
+  claim result == due_verdict(self)
+
   if not @long_gaps().is_empty() {
     :failed
   } else if not @long_unknowns().is_empty() {
@@ -39,12 +56,47 @@ pub fn Finding.verdict(self) -> Verdict {
 
 pub data Findings { sites: List<Finding>, constellation: Finding }
 
+pub spec fn any_fails(findings: Findings) -> Bool {
+  due_verdict(findings.constellation) is :failed
+    or any site in findings.sites { due_verdict(site) is :failed }
+}
+
 pub fn Findings.has_failure(self) -> Bool {
+  claim result == any_fails(self)
+
   @constellation.verdict() is :failed or @sites.any(site => site.verdict() is :failed)
+}
+
+// Whether the timeline is that of these sites' contacts, where `sites` has one site or all of them.
+pub spec fn is_of_contacts(
+  timeline: Timeline,
+  sites: [Outcome],
+  span: Span,
+  min_contact: Int,
+) -> Bool {
+  timeline.span == span and every second in span.start..span.end {
+    is_covered = any site in sites { has_contact(site, second, span, min_contact) }
+    covers(timeline.covered, second) == is_covered
+      and covers(timeline.unknown, second) == (not is_covered and sites.has(:unknown))
+  }
 }
 
 pub fn judge(outcomes: [Outcome], span: Span, requirement: Requirement) -> Findings {
   require requirement.own_limits.size == outcomes.size
+  claim result.sites.size == outcomes.size
+  claim every index, site in result.sites {
+    site.limit == (requirement.own_limits[index] else requirement.max_gap)
+      and is_of_contacts(site.timeline, [outcomes[index]], span, requirement.min_contact)
+  }
+
+  claim result.constellation.limit == requirement.max_gap
+    and is_of_contacts(result.constellation.timeline, outcomes, span, requirement.min_contact)
+
+  // With no shortest contact, these are the timelines that `run` reports.
+  claim if requirement.min_contact == 0 {
+    is_of_constellation(result.constellation.timeline, outcomes, span)
+      and every index, site in result.sites { is_of_site(site.timeline, outcomes[index], span) }
+  }
 
   usable = outcomes.map(site => coverage.contacts_only(site, span, requirement.min_contact))
 
@@ -53,6 +105,12 @@ pub fn judge(outcomes: [Outcome], span: Span, requirement: Requirement) -> Findi
 
   var sites = List<Finding>()
   for index, site in usable {
+    invariant sites.size == index
+    invariant every done, finding in sites {
+      finding.limit == (requirement.own_limits[done] else requirement.max_gap)
+        and is_of_site(finding.timeline, usable[done], span)
+    }
+
     limit = requirement.own_limits[index] else requirement.max_gap
     sites.push(Finding { timeline: coverage.of_site(site, span), limit })
   }
