@@ -1,5 +1,7 @@
 // Decides which seconds of the span are covered, which are gaps and which are unknown.
-import ./windows { Span, Window, covers, in_span, is_merged, merge, stretch_is_in_one, uncovered }
+import ./windows {
+  Span, Window, covers, in_span, is_merged, merge, seconds_covered, stretch_is_in_one, uncovered,
+}
 
 // What came of one site's calculator. An unknown site keeps none of the windows that it printed.
 pub type Outcome = known(List<Window>) | unknown
@@ -21,6 +23,29 @@ pub type Timeline {
       and not (covers(@covered, second) and covers(@unknown, second))
       and not (covers(@gaps, second) and covers(@unknown, second))
   }
+
+// Covered, gap and unknown seconds add up to the span.
+pub proof fn seconds_add_up(timeline: Timeline) {
+  claim adds_up_to(timeline, timeline.span.end)
+
+  add_up_to(timeline, timeline.span.end)
+}
+
+spec fn adds_up_to(timeline: Timeline, end: Int) -> Bool {
+  start = timeline.span.start
+  seconds_covered(timeline.covered, start, end)
+      + seconds_covered(timeline.gaps, start, end)
+      + seconds_covered(timeline.unknown, start, end)
+    == end - start
+}
+
+proof fn add_up_to(timeline: Timeline, end: Int) {
+  require timeline.span.start <= end <= timeline.span.end
+  decreases end - timeline.span.start
+  claim adds_up_to(timeline, end)
+
+  if end > timeline.span.start { add_up_to(timeline, end - 1) }
+}
 
 pub spec fn sees_a_satellite(site: Outcome, second: Int) -> Bool {
   site is :known(printed) and covers(printed, second)
