@@ -1,16 +1,25 @@
 // Writes what `check` found: a verdict for each site, and then one for the constellation.
+import ./check_wording {
+  count_text, report_text, section_text, share_text, site_sections, summary_text, tally_text,
+}
 import ./coverage { Timeline }
 import ./report { add_rows, heading, seconds }
 import ./sites { Site }
 import ./verdicts { Finding, Findings, Verdict }
 import ./windows { Span, longest, total }
+import ./wording { span_line }
 
 // `findings` has one item for each site, in the same order.
 pub fn render(all_sites: [Site], findings: Findings, span: Span) -> Text {
   require all_sites.size == findings.sites.size
+  claim result == report_text(all_sites, findings, span)
 
   var text = "{heading(span)}\n"
-  for index, site in all_sites { text.add(section("Site {site.name}", findings.sites[index])) }
+  for index, site in all_sites {
+    invariant text == span_line(span) + "\n" + site_sections(all_sites, findings.sites[..index])
+
+    text.add(section("Site {site.name}", findings.sites[index]))
+  }
 
   text.add(section("Constellation", findings.constellation))
   text.add("\n{tally(findings.sites)}")
@@ -18,6 +27,8 @@ pub fn render(all_sites: [Site], findings: Findings, span: Span) -> Text {
 }
 
 fn section(title: Str, finding: Finding) -> Text {
+  claim result == section_text(title, finding)
+
   verdict = finding.verdict()
   var text =
     "{title}: {verdict.word}, limit {seconds(finding.limit)}, {summary(finding.timeline)}\n"
@@ -27,6 +38,8 @@ fn section(title: Str, finding: Finding) -> Text {
 }
 
 fn summary(timeline: Timeline) -> Text {
+  claim result == summary_text(timeline)
+
   if longest(timeline.gaps) is some(gap) {
     return "{share(timeline)} covered, longest gap {seconds(gap.length())}"
   }
@@ -38,15 +51,21 @@ fn summary(timeline: Timeline) -> Text {
 
 // This is rounded down, so that 100.00% means every second.
 fn share(timeline: Timeline) -> Text {
+  claim result == share_text(timeline)
+
   hundredths = total(timeline.covered) * 10_000 / timeline.span.length()
   "{hundredths / 100}.{(hundredths % 100).zero_pad(2)}%"
 }
 
 fn tally(findings: [Finding]) -> Text {
+  claim result == tally_text(findings)
+
   (met, failed) = (count(findings, :met), count(findings, :failed))
   "Sites: meets {met}, fails {failed}, undecided {count(findings, :undecided)}\n"
 }
 
 fn count(findings: [Finding], verdict: Verdict) -> Text {
+  claim result == count_text(findings, verdict)
+
   findings.count(finding => finding.verdict() == verdict).with_commas()
 }
