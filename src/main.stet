@@ -6,11 +6,12 @@ import unix
 import ./answers { MaxWindows }
 import ./check_report
 import ./check_table
+import ./check_wording { report_text, table_text }
 import ./orbits
 import ./report
 import ./runner { Plan }
 import ./sites { Site }
-import ./verdicts { Requirement }
+import ./verdicts { Requirement, any_fails }
 import ./visibility
 import ./windows { Second, Span, Window }
 import ./wording { is_report }
@@ -65,6 +66,13 @@ const bad_input: u8 = 2
 const output_lost: u8 = 3
 const gap_too_long: u8 = 4
 
+spec fn follows(plan: Plan, options: RunOptions) -> Bool {
+  plan.span.start == options.start.seconds()
+    and plan.span.end == options.end.seconds()
+    and plan.time_limit == options.timeout
+    and plan.max_windows == options.max_windows
+}
+
 fn run_sweep(sites_file: cli.File, elements_file: cli.File, options: RunOptions) -> u8 {
   // The sweep is of the sites, the elements, the span and the limits that the operator gave.
   claim before runner.run(plan) {
@@ -75,10 +83,7 @@ fn run_sweep(sites_file: cli.File, elements_file: cli.File, options: RunOptions)
       and last io.read(elements_path, _) returned elements
       and elements_path == elements_file.path()
       and plan.elements == elements
-      and plan.span.start == options.start.seconds()
-      and plan.span.end == options.end.seconds()
-      and plan.time_limit == options.timeout
-      and plan.max_windows == options.max_windows
+      and follows(plan, options)
   }
 
   // All that's printed is the report of that sweep, once.
@@ -118,6 +123,53 @@ fn check_sweep(
   options: RunOptions,
   check: CheckOptions,
 ) -> u8 {
+  // The sweep is of the sites, the elements, the span and the limits that the operator gave.
+  claim before runner.run(plan) {
+    last io.read_text(sites_path, _) returned text
+      and sites_path == sites_file.path()
+      and last sites.parse_with_limits(text) returned listed
+      and identical(plan.sites, listed.0)
+      and last io.read(elements_path, _) returned elements
+      and elements_path == elements_file.path()
+      and plan.elements == elements
+      and follows(plan, options)
+  }
+
+  // That sweep is judged by the operator's requirement.
+  claim before verdicts.judge(judged, span, wanted) {
+    last runner.run(plan) returned outcomes
+      and judged == outcomes
+      and span == plan.span
+      and last sites.parse_with_limits returned listed
+      and wanted.own_limits == listed.1
+      and wanted.max_gap == check.max_gap.seconds()
+      and wanted.min_contact == check.min_contact.seconds()
+  }
+
+  // All that's printed is the report or the table of those findings, once.
+  claim before io.write_stdout(text) {
+    last runner.run(plan) returned _
+      and last verdicts.judge returned findings
+      and text
+        == if check.csv {
+          table_text(plan.sites, findings)
+        } else {
+          report_text(plan.sites, findings, plan.span)
+        }
+  }
+
+  claim io.write_stdout.calls.size <= 1
+  claim never uses Stdout except [io.write_stdout]
+
+  // A script that goes by the exit code never takes a failure, an unknown site or lost output for
+  // success.
+  claim (result is 0 | 1 | 4) == (io.write_stdout returned _)
+  claim if result is 0 | 1 | 4 {
+    last runner.run returned outcomes
+      and last verdicts.judge returned findings
+      and result == if any_fails(findings) { 4 } else if outcomes.has(:unknown) { 1 } else { 0 }
+  }
+
   (ground_sites, own_limits) = sites.parse_with_limits(io.read_text(sites_file.path())) catch e {
     return io.report(bad_input, "sweep: the sites: {e}")
   }
