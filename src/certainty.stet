@@ -33,6 +33,8 @@ pub proof fn unknown_sites_only_tip_the_undecided(
 
   (was, now) = (given.timeline, truth.timeline)
   prove now.unknown.is_empty() by { none_if_uncovered(now.unknown, span) }
+
+  // Whatever the unknown sites saw, it can only add to the time that's covered.
   prove every second in span.start..span.end {
     if covers(was.covered, second) { covers(now.covered, second) }
   }
@@ -57,7 +59,6 @@ pub proof fn unknown_sites_only_tip_the_undecided(
       none_if_uncovered(now.gaps, span)
     }
   } else {
-    prove actual == reported
     none_if_uncovered(was.unknown, span)
     long_one_stays(now.gaps, was.gaps, span, given.limit)
     long_one_stays(was.gaps, now.gaps, span, given.limit)

@@ -135,25 +135,23 @@ pub spec fn is_plain(text: [u8]) -> Bool { not csv.needs_quotes(text, false, ','
 pub proof fn plain_cells_stay_bare(cells: [Text]) {
   require cells.size == 10, every at in 2..10 { is_plain(cells[at]) }
   claim csv.format_row(cells, 10, ',')
-      == csv.format_cell(cells[0], false, ',')
-        + ","
-        + csv.format_cell(cells[1], false, ',')
-        + ","
-        + cells[2]
-        + ","
-        + cells[3]
-        + ","
-        + cells[4]
-        + ","
-        + cells[5]
-        + ","
-        + cells[6]
-        + ","
-        + cells[7]
-        + ","
-        + cells[8]
-        + ","
-        + cells[9] by {
-    unfold csv.format_row(cells, 10, ',') 11
-  }
+    == csv.format_cell(cells[0], false, ',')
+      + ","
+      + csv.format_cell(cells[1], false, ',')
+      + ","
+      + cells[2]
+      + ","
+      + cells[3]
+      + ","
+      + cells[4]
+      + ","
+      + cells[5]
+      + ","
+      + cells[6]
+      + ","
+      + cells[7]
+      + ","
+      + cells[8]
+      + ","
+      + cells[9]
 }

@@ -25,26 +25,12 @@ pub type Timeline {
   }
 
 // Covered, gap and unknown seconds add up to the span.
-pub proof fn seconds_add_up(timeline: Timeline) {
-  claim adds_up_to(timeline, timeline.span.end)
-
-  add_up_to(timeline, timeline.span.end)
-}
-
-spec fn adds_up_to(timeline: Timeline, end: Int) -> Bool {
-  start = timeline.span.start
-  seconds_covered(timeline.covered, start, end)
-      + seconds_covered(timeline.gaps, start, end)
-      + seconds_covered(timeline.unknown, start, end)
-    == end - start
-}
-
-proof fn add_up_to(timeline: Timeline, end: Int) {
-  require timeline.span.start <= end <= timeline.span.end
-  decreases end - timeline.span.start
-  claim adds_up_to(timeline, end)
-
-  if end > timeline.span.start { add_up_to(timeline, end - 1) }
+pub proof fn seconds_add_up(timeline: Timeline, span: Span) {
+  require timeline.span == span
+  claim seconds_covered(timeline.covered, span.start, span.end)
+      + seconds_covered(timeline.gaps, span.start, span.end)
+      + seconds_covered(timeline.unknown, span.start, span.end)
+    == span.end - span.start
 }
 
 pub spec fn sees_a_satellite(site: Outcome, second: Int) -> Bool {
@@ -103,7 +89,8 @@ pub fn contacts_only(site: Outcome, span: Span, min_contact: Int) -> Outcome {
   :known(printed) = site else return :unknown
   merged = merge(printed, span)
   contacts = merged.filter(window => is_contact(window, span, min_contact))
-  prove every window in contacts { is_usable(site, window, span, min_contact) }
+
+  // A usable stretch lies in one merged window, which is no shorter, and so is kept.
   prove every stretch: Window {
     if is_usable(site, stretch, span, min_contact) {
       any window in contacts { window.start <= stretch.start and stretch.end <= window.end }

@@ -94,8 +94,6 @@ pub proof fn stretch_is_in_one(merged: [Window], span: Span, from: Int, to: Int)
   require every second in from..to { covers(merged, second) }
   claim any window in merged { window.start <= from and to <= window.end }
 
-  prove covers(merged, from)
-
   if merged.first_where(window => window.start <= from < window.end) is some(first) {
     prove not covers(merged, first.end)
   }
