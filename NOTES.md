@@ -60,7 +60,7 @@ None.
 - A site's limit is its `max_gap_s`, or `--max-gap` if that's blank or missing. The constellation's
   is always `--max-gap`. `run` ignores the column, whatever it holds.
 - `max_gap_s` may be written as `600` or `600.0`, and has to fit in 64 bits.
-- Shares are rounded down, so that 100.00% means every second.
+- Shares are rounded down, so that 100.00% means every second. The tally's counts have commas.
 - The table has names as they are, even one that a spreadsheet would take for a formula.
 - `check` exits with 4 if any verdict is `fails`, even if a site is unknown. Codes 2 and 3 come first.
 
@@ -68,8 +68,8 @@ None.
 - A site may have 1,000,000 separate windows, after which it's unknown, so that one calculator can't
   use up the sweep's memory. `--max-windows` changes that.
 - A whole sweep has to fit in memory, since the report is built there and takes about twice its own
-  size. For `run`, 1,000 sites with 26,000 gaps each take 3.2 GB, and a year of 48 low satellites can
-  give a site 43,000.
+  size. 1,000 sites with 26,000 gaps each take 3.2 GB for `run` and 2 to 3 GB for `check`, and a year
+  of 48 low satellites can give a site 43,000.
 - A time limit goes by the clock. If the sweep is suspended, or its log is piped to a pager that isn't
   reading, a healthy calculator with much to print has to wait, and can be killed at its limit. Its
   site is then unknown.

@@ -2,7 +2,7 @@
 
 Finds the times when ground sites have no satellite in view. It runs a visibility calculator for
 each site as a child process with a time limit, merges the windows that each one prints, and reports
-the gaps. It runs on Linux.
+the gaps, or checks them against a limit. It runs on Linux.
 
     stet build
     tmp/main run examples/sites.csv examples/elements.csv \
@@ -44,9 +44,53 @@ listed as unknown for the constellation, and not as a gap.
 The exit code is 0 if every site is known, even with gaps, 1 if any site is unknown, 2 for a bad
 option or file, and 3 if the report couldn't be written.
 
+## Checking against a limit
+`check` takes the files and options of `run`, and says whether each site and the constellation keep
+their gaps within a limit.
+
+    tmp/main check examples/sites.csv examples/elements.csv \
+      --start 2027-01-07T03:00:00Z --end 2027-01-07T03:40:00Z --max-gap 16m --min-contact 385s
+
+That prints:
+
+    Span: 2027-01-07T03:00:00Z to 2027-01-07T03:40:00Z  2,400 s
+
+    Site Svalbard: meets, limit 960 s, 30.45% covered, longest gap 919 s
+    Site Fairbanks: fails, limit 960 s, 9.58% covered, longest gap 2,170 s
+      over     2027-01-07T03:00:00Z to 2027-01-07T03:36:10Z  2,170 s
+    Constellation: meets, limit 960 s, 40.04% covered, longest gap 750 s
+
+    Sites: meets 1, fails 1, undecided 0
+
+| Option | What it sets |
+|-|-|
+| `--max-gap 16m` | The limit, in whole seconds, for the constellation and each site that has no `max_gap_s`. It's required |
+| `--min-contact 385s` | The shortest usable window, in whole seconds, which is 0s by default |
+| `--csv` | Prints a table in place of the report |
+
+Only **contacts** count as covered. Those are a site's merged windows that last at least
+`--min-contact`, or touch the span's start or end, since they may go on outside it. The constellation
+is covered when any known site has a contact.
+
+A site or the constellation `fails` if a gap is longer than its limit, is `undecided` if a stretch of
+unknown time is, and otherwise `meets` it. Just those gaps and stretches are listed. Shares are
+rounded down, and say "at least" if some of the span is unknown. With `--csv`, the example prints:
+
+    kind,name,verdict,limit_s,covered_s,gap_s,unknown_s,gaps,over,longest_gap_s
+    site,Svalbard,meets,960,731,1669,0,2,0,919
+    site,Fairbanks,fails,960,230,2170,0,1,1,2170
+    constellation,,meets,960,961,1439,0,2,0,750
+
+`gaps` counts all gaps, and `over` those longer than the limit. The last three cells are empty where
+there's unknown time.
+
+The exit code is 4 if any verdict is `fails`, else 1 if any site is unknown, else 0. Codes 2 and 3 are
+as in `run`, and come first.
+
 ## The input files
 Both are CSV with a header, as in examples/. Angles are in degrees, and other columns are ignored.
-- **Sites:** `name`, `latitude` (north), `longitude` (east) and `min_elevation`.
+- **Sites:** `name`, `latitude` (north), `longitude` (east) and `min_elevation`. `check` also
+  reads `max_gap_s`, if it's there: a site's own limit in whole seconds, or blank for `--max-gap`.
 - **Elements:** `epoch`, `semi_major_axis_km`, `eccentricity`, `inclination`, `raan`,
   `arg_of_perigee` and `mean_anomaly`. These are mean elements, for the equator and equinox of date.
 
@@ -83,13 +127,25 @@ the calculators taking turns in any order:
 - A known site's gaps are exactly the seconds that its windows leave out. An unknown site is unknown
   for the whole span, and has no gaps.
 - The constellation's gaps are exactly the seconds when every site is known to see nothing.
-- The report lists just those gaps and that unknown time, under the right site, with their true
+- `run`'s report lists just those gaps and that unknown time, under the right site, with their true
   lengths, counts and totals. It names the longest gap, and the first if several tie.
   src/wording.stet gives its text, byte for byte.
-- A sweep exits with 0 or 1 only when its report was written, and then with 1 just when a site is
+- `run` exits with 0 or 1 only when its report was written, and then with 1 just when a site is
   unknown.
 - However much a calculator prints, the sweep keeps at most twice `--max-windows` of its windows plus
   one, 1,024 bytes of an unfinished line, and 500 bytes of its errors. A merge briefly takes more.
+
+**`check`** gets its sites' outcomes in the same way, and from there:
+- A site is covered in exactly the seconds of its contacts, and the constellation when any known site
+  is. With no `--min-contact`, the gaps and unknown time are those of `run`.
+- Each verdict follows the rule above, with the limit that was read for that site, or else
+  `--max-gap`. Reading `max_gap_s` from the site's row is only tested.
+- `meets` and `fails` would stand whatever the unknown sites had seen. An `undecided` would be `fails`
+  if they had seen nothing, and `meets` if they had always had a satellite in view.
+- Covered, gap and unknown seconds add up to the span.
+- The report and the table are both written from those verdicts and seconds, so they agree.
+  src/check_wording.stet gives their text, byte for byte.
+- It exits with 0, 1 or 4 only when its output was written, and then by the rule above.
 
 These proofs start from the output and the endings that Stet's `children` reports, and they're about
 sweeps that finish. They show that each calculator is started with the time limit, and in a process
@@ -110,12 +166,13 @@ cases in the tests take 12 steps.
   and years from the whole range that's allowed. test/model.py compares a whole report with a
   separate model of the same physics, but nothing is compared with real tracking data.
 - Reading the options and the CSV files, a calculator's arguments and their use by the built-in one,
-  and that its input arrives.
+  and that its input arrives. test/check_model.py compares `check`, from its options and files to its
+  output and log, with a second-by-second model and with `run`.
 - Timing and killing the calculators, `--jobs`, and the log. test/run.sh uses real calculators that
   crash, hang, flood and try to escape, and test/helpers.py ones that leave a process behind.
   src/main.tests runs a sweep under simulated faults.
 - That a calculator with more lines than `--max-windows` is believed if they merge into few enough.
 - How a time is spelled. The proof of the report takes that from Stet's `time`, less the ".000".
 - Memory in bytes. test/flood.py keeps three endless floods under 300 MB. The report is built in
-  memory, at about 125 bytes a gap, so 1,000 sites with 26,000 gaps each take over 3 GB. Nothing
-  limits the memory that a calculator uses itself.
+  memory, at about 125 bytes a gap, so 1,000 sites with 26,000 gaps each take over 3 GB. `check`
+  takes 2 GB for those even if it lists none. Nothing limits the memory that a calculator uses itself.
