@@ -1,7 +1,13 @@
 # Notes
 
 ## Open questions
-None.
+1. Is `undecided` right when the known time falls short of `--min-covered`, but some of the span is
+   unknown? The ticket says that less than the share `fails`, and doesn't mention unknown sites. They
+   may have seen the rest, so rule 10 is kept: the verdict is `undecided`, and the exit code is 1
+   unless something else fails.
+2. Should such an `undecided` have a row that says why? The ticket gives the `short` row only to one
+   that fails, so it has none. Its line still says "at least 18.77% covered", or "unknown for the
+   whole span".
 
 ## Rules that must always hold
 1. A site's merged windows are sorted and disjoint, and two that touch are joined.
@@ -19,6 +25,9 @@ None.
     `undecided` only when they could tip it.
 11. Covered, gap and unknown seconds add up to the span, and `check`'s report and table agree.
 12. Without `--min-contact`, `check` judges exactly the gaps and unknown time that `run` lists.
+13. `--min-covered 0` is the same as leaving it out, and then only the limit decides a verdict.
+14. Raising `--min-covered` never makes a verdict better. From best to worst, they're `meets`,
+    `undecided` and `fails`.
 
 ## Other rules
 - The constellation has a gap when *no* site has a satellite in view, or for `check`, a contact.
@@ -55,8 +64,13 @@ None.
   start or end. Only contacts count as covered, and short windows at different sites don't add up.
   `--max-windows` counts the short ones too.
 - Only time inside the span is judged. A site or the constellation `fails` if a gap is longer than
-  its limit, is `undecided` if a stretch of unknown time is, and otherwise `meets` it. So an unknown
-  site meets a limit that's as long as the span, though the exit code still tells of it.
+  its limit, or if it's short of `--min-covered` even with its unknown time. Otherwise it's
+  `undecided` if a stretch of unknown time is longer than the limit, or if it needs unknown time to
+  reach the share, and else it `meets`. So with no share required, an unknown site meets a limit
+  that's as long as the span, though the exit code still tells of it.
+- `--min-covered` is the same for every site and the constellation, and exactly that share is enough.
+  One that fails for it gets a `short` row, with the fewest whole seconds more that would reach it.
+- `--min-covered` goes by its value, so `99.500`, `+99.5` and `9.95e1` are all taken as 99.5.
 - A site's limit is its `max_gap_s`, or `--max-gap` if that's blank or missing. The constellation's
   is always `--max-gap`. `run` ignores the column, whatever it holds.
 - `max_gap_s` may be written as `600` or `600.0`, and has to fit in 64 bits.
