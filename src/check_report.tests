@@ -17,7 +17,12 @@ fn numbered(count: Size) -> List<Site> {
 
 fn findings_of(outcomes: [Outcome], max_gap: Limit, span: Span = day) -> Findings {
   own_limits = List<Limit?>.filled(outcomes.size, none)
-  verdicts.judge(outcomes, span, Requirement { max_gap, own_limits, min_contact: 0 })
+  verdicts.judge(outcomes, span, Requirement {
+    max_gap,
+    own_limits,
+    min_contact: 0,
+    min_covered: 0,
+  })
 }
 
 fn report_of(outcomes: [Outcome], max_gap: Limit, span: Span = day) -> Text {

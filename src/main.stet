@@ -182,6 +182,7 @@ fn check_sweep(
     max_gap: check.max_gap.seconds(),
     own_limits,
     min_contact: check.min_contact.seconds(),
+    min_covered: 0,
   }
 
   plan = plan_for(ground_sites, elements, options)
