@@ -1,6 +1,7 @@
 // Writes what `check` found: a verdict for each site, and then one for the constellation.
 import ./check_wording {
-  count_text, report_text, section_text, share_text, site_sections, summary_text, tally_text,
+  count_text, report_text, section_text, share_text, short_row, site_sections, summary_text,
+  tally_text,
 }
 import ./coverage { Timeline }
 import ./report { add_rows, heading, seconds }
@@ -34,7 +35,15 @@ fn section(title: Str, finding: Finding) -> Text {
     "{title}: {verdict.word}, limit {seconds(finding.limit)}, {summary(finding.timeline)}\n"
   add_rows(edit text, "  over     ", finding.long_gaps())
   add_rows(edit text, "  unknown  ", finding.long_unknowns())
+  text.add(shortfall_row(finding))
   text
+}
+
+fn shortfall_row(finding: Finding) -> Text {
+  claim result == short_row(finding)
+
+  if not finding.is_surely_short() { return "" }
+  "  short    of {percent(finding.min_covered.units)} by {seconds(finding.shortfall())}\n"
 }
 
 fn summary(timeline: Timeline) -> Text {
@@ -53,9 +62,10 @@ fn summary(timeline: Timeline) -> Text {
 fn share(timeline: Timeline) -> Text {
   claim result == share_text(timeline)
 
-  hundredths = total(timeline.covered) * 10_000 / timeline.span.length()
-  "{hundredths / 100}.{(hundredths % 100).zero_pad(2)}%"
+  percent(total(timeline.covered) * 10_000 / timeline.span.length())
 }
+
+fn percent(hundredths: Int) -> Text { "{hundredths / 100}.{(hundredths % 100).zero_pad(2)}%" }
 
 fn tally(findings: [Finding]) -> Text {
   claim result == tally_text(findings)

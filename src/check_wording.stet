@@ -3,7 +3,9 @@
 import csv
 import ./coverage { Timeline }
 import ./sites { Site }
-import ./verdicts { Finding, Findings, Verdict, due_verdict, over_limit }
+import ./verdicts {
+  Finding, Findings, Verdict, due_verdict, fails_for_share, has_share_with, over_limit,
+}
 import ./windows { Span, Window, first_longest, seconds_covered }
 import ./wording { rows, span_line }
 
@@ -34,6 +36,25 @@ pub spec fn section_text(title: [u8], finding: Finding) -> [u8] {
     + "\n"
     + rows("  over     ", over_limit(finding.timeline.gaps, finding.limit))
     + rows("  unknown  ", over_limit(finding.timeline.unknown, finding.limit))
+    + short_row(finding)
+}
+
+pub spec fn short_row(finding: Finding) -> [u8] {
+  if not fails_for_share(finding) { return [] }
+  "  short    of "
+    + percent_text(finding.min_covered.units)
+    + " by "
+    + decimal_with_commas(seconds_short(finding))
+    + " s\n"
+}
+
+// The fewest whole seconds more that would reach the share.
+spec fn seconds_short(finding: Finding) -> Int {
+  claim has_share_with(finding, result) and not has_share_with(finding, result - 1)
+
+  span = finding.timeline.span
+  needed = (finding.min_covered.units * (span.end - span.start) + 9_999) / 10_000
+  needed - seconds_in(finding.timeline.covered, span)
 }
 
 pub spec fn verdict_text(finding: Finding) -> [u8] {
@@ -60,7 +81,10 @@ pub spec fn summary_text(timeline: Timeline) -> [u8] {
 
 pub spec fn share_text(timeline: Timeline) -> [u8] {
   span = timeline.span
-  hundredths = seconds_in(timeline.covered, span) * 10_000 / (span.end - span.start)
+  percent_text(seconds_in(timeline.covered, span) * 10_000 / (span.end - span.start))
+}
+
+spec fn percent_text(hundredths: Int) -> [u8] {
   signed_decimal(hundredths / 100) + "." + zero_padded(hundredths % 100, 2) + "%"
 }
 
