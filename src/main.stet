@@ -11,7 +11,7 @@ import ./orbits
 import ./report
 import ./runner { Plan }
 import ./sites { Site }
-import ./verdicts { Requirement, any_fails }
+import ./verdicts { Requirement, Share, any_fails }
 import ./visibility
 import ./windows { Second, Span, Window }
 import ./wording { is_report }
@@ -19,7 +19,7 @@ import ./wording { is_report }
 // Finds the times when ground sites have no satellite in view.
 type Action =
   | run(sites: cli.File, elements: cli.File, RunOptions)  // report the gaps
-  // judge the gaps against a limit
+  // judge the gaps against a limit, and the time covered against a share
   | check(sites: cli.File, elements: cli.File, RunOptions, CheckOptions)
   | visibility(VisibilityOptions)  // print one site's windows, given elements on standard input
 
@@ -46,8 +46,11 @@ type TimeLimit = Duration where it > 0s, "must be more than 0s"
 data CheckOptions {
   max_gap: Length,           // the longest gap allowed, unless a site has its own max_gap_s
   min_contact: Length = 0s,  // the shortest usable window
+  min_covered: Share = 0,    // the least share of the span that has to be covered, from 0 to 100
   csv: Bool,                 // print a table in place of the report
 }
+
+CheckOptions is cli.Cli { min_covered as "--min-covered PERCENT" }
 
 type Length = Duration
   where it >= 0s and it.micros() % 1_000_000 == 0, "must be whole seconds, 0 or more"
@@ -64,7 +67,7 @@ data VisibilityOptions {
 const some_sites_unknown: u8 = 1
 const bad_input: u8 = 2
 const output_lost: u8 = 3
-const gap_too_long: u8 = 4
+const some_verdict_fails: u8 = 4
 
 spec fn follows(plan: Plan, options: RunOptions) -> Bool {
   plan.span.start == options.start.seconds()
@@ -144,6 +147,7 @@ fn check_sweep(
       and wanted.own_limits == listed.1
       and wanted.max_gap == check.max_gap.seconds()
       and wanted.min_contact == check.min_contact.seconds()
+      and wanted.min_covered == check.min_covered
   }
 
   // All that's printed is the report or the table of those findings, once.
@@ -182,7 +186,7 @@ fn check_sweep(
     max_gap: check.max_gap.seconds(),
     own_limits,
     min_contact: check.min_contact.seconds(),
-    min_covered: 0,
+    min_covered: check.min_covered,
   }
 
   plan = plan_for(ground_sites, elements, options)
@@ -198,7 +202,7 @@ fn check_sweep(
     return io.report(output_lost, "sweep: the output is incomplete: {e}")
   }
 
-  if findings.has_failure() { return gap_too_long }
+  if findings.has_failure() { return some_verdict_fails }
   if outcomes.has(:unknown) { some_sites_unknown } else { 0 }
 }
 
