@@ -7,6 +7,7 @@ import os
 import random
 import subprocess
 from datetime import datetime, timezone
+from decimal import Decimal
 
 START, END = 100, 160
 SPAN = range(START, END)
@@ -36,11 +37,12 @@ def contact_seconds(windows, min_contact):
     return {second for stretch in usable for second in stretch}
 
 
-def judge(title, covered, is_known, limit):
+def judge(title, covered, is_known, limit, min_covered):
     """Returns the verdict, its lines in the report, and its cells in the table."""
     rest = stretches(set(SPAN) - covered)
     over = [stretch for stretch in rest if len(stretch) > limit]
-    verdict = "meets" if not over else "fails" if is_known else "undecided"
+    short = next(n for n in itertools.count() if (len(covered) + n) * 100 >= min_covered * len(SPAN))
+    verdict = "meets" if not over and not short else "fails" if is_known else "undecided"
     longest, missing = max(map(len, rest), default=0), len(SPAN) - len(covered)
     share = "{}.{:02}% covered".format(*divmod(len(covered) * 10_000 // len(SPAN), 100))
     if is_known or not rest:
@@ -52,6 +54,8 @@ def judge(title, covered, is_known, limit):
         counts = [0, missing, "", "", ""]
     lines = [f"{title}: {verdict}, limit {limit} s, {summary}"]
     lines += [f"  {'over' if is_known else 'unknown':9}{describe(stretch)}" for stretch in over]
+    if short and is_known:
+        lines.append(f"  short    of {min_covered:.2f}% by {short} s")
     return verdict, lines, [verdict, limit, len(covered), *counts]
 
 
@@ -75,7 +79,7 @@ def write_sites(names, limits):
         csv.writer(file).writerows([header] + [[l, n, 0, 0, 0] for n, l in zip(names, limits)])
 
 
-def try_case(rng):
+def try_case(rng, min_covered):
     lengths = [0, 1, 2, 3, 5, 8, 13, 21, 59, 60]
     max_gap, min_contact = rng.choice(lengths), rng.choice(lengths)
     names = rng.sample(["a", "Tromsø, N", 'the "dish"', "=1"], rng.randint(1, 4))
@@ -91,9 +95,10 @@ def try_case(rng):
             file.writelines(f"echo {start} {end}\n" for start, end in windows)
             file.write("exit 0\n" if is_known else "exit 9\n")
         covered = contact_seconds(windows, min_contact) if is_known else set()
-        findings.append(judge(f"Site {name}", covered, is_known, max_gap if limit == "" else limit))
+        own_limit = max_gap if limit == "" else limit
+        findings.append(judge(f"Site {name}", covered, is_known, own_limit, min_covered))
         anywhere, is_all_known = anywhere | covered, is_all_known and is_known
-    findings.append(judge("Constellation", anywhere, is_all_known, max_gap))
+    findings.append(judge("Constellation", anywhere, is_all_known, max_gap, min_covered))
 
     verdicts, sections, cells = zip(*findings)
     code = 4 if "fails" in verdicts else 0 if is_all_known else 1
@@ -106,6 +111,7 @@ def try_case(rng):
 
     _, gaps, log = sweep("run")
     options = [f"--max-gap={max_gap}s", f"--min-contact={min_contact}s"]
+    options += [f"--min-covered={min_covered}"] if min_covered else []
     for form, text in [([], "\n".join(report)), (["--csv"], table.getvalue())]:
         actual = sweep("check", *options, *form)
         assert actual == (code, text, log), f"expected {code}:\n{text}\nbut got:\n{actual}"
@@ -116,7 +122,15 @@ def try_case(rng):
     return code, verdicts[-1]
 
 
+def any_share(rng):
+    """Returns a share that's within a hundredth of some whole number of seconds, and isn't 0."""
+    hundredths = rng.randint(0, len(SPAN)) * 10_000 // len(SPAN) + rng.randint(0, 1)
+    return Decimal(min(max(hundredths, 1), 10_000)) / 100
+
+
 # The cases have to reach every exit code that each of the constellation's verdicts can come with.
-reached = {try_case(random.Random(seed)) for seed in range(200)}
 possible = {(0, "meets"), (1, "meets"), (4, "meets"), (4, "fails"), (1, "undecided"), (4, "undecided")}
+reached = {try_case(random.Random(seed), 0) for seed in range(200)}
+assert reached == possible, reached
+reached = {try_case(rng, any_share(rng)) for rng in map(random.Random, range(200, 400))}
 assert reached == possible, reached

@@ -58,3 +58,7 @@ done = sweep_a_year("check", ["largest"], "--max-gap=0s")
 assert (done.returncode, done.stdout.count("\n  over ")) == (4, 2_000_000), done.stderr
 done = sweep_a_year("check", ["largest"], "--max-gap=0s", "--min-contact=2s", "--csv")
 assert done.stdout.splitlines()[1] == "site,largest,fails,0,1,31535999,0,1,1,31535999", done.stdout
+
+# Its 1,000,000 covered seconds are just over 3.17% of the year.
+done = sweep_a_year("check", ["largest"], "--max-gap=8760h", "--min-covered=3.18")
+assert (done.returncode, done.stdout.count("\n  short    of 3.18% by 2,845 s\n")) == (4, 2), done
