@@ -1,7 +1,7 @@
 // Proves that a verdict is only given when it's certain, and always is then. Nothing here is run.
-import ./coverage { Outcome, is_usable, sees_a_satellite }
+import ./coverage { Outcome, is_usable, seconds_add_up, sees_a_satellite }
 import ./verdicts { Finding, due_verdict, is_of_contacts }
-import ./windows { Span, Window, covers, is_merged, stretch_is_in_one }
+import ./windows { Span, Window, covers, is_merged, seconds_covered, stretch_is_in_one }
 
 // Whether `actual` is what the sites might really have seen, given what was reported.
 spec fn is_filled_in(actual: [Outcome], reported: [Outcome]) -> Bool {
@@ -22,6 +22,7 @@ pub proof fn unknown_sites_only_tip_the_undecided(
   min_contact: Int,
 ) {
   require is_filled_in(actual, reported), given.limit == truth.limit
+  require given.min_covered == truth.min_covered
   require is_of_contacts(given.timeline, reported, span, min_contact)
   require is_of_contacts(truth.timeline, actual, span, min_contact)
   claim if due_verdict(given) is not :undecided { due_verdict(truth) == due_verdict(given) }
@@ -39,11 +40,16 @@ pub proof fn unknown_sites_only_tip_the_undecided(
     if covers(was.covered, second) { covers(now.covered, second) }
   }
 
+  no_fewer_seconds(was.covered, now.covered, span.start, span.end)
+  seconds_add_up(was, span)
+  seconds_add_up(now, span)
+
   if reported.has(:unknown) {
     none_if_uncovered(was.gaps, span)
     long_one_stays(now.gaps, was.unknown, span, given.limit)
     if unknown_sites_see(false, reported, actual, span) {
       long_one_stays(was.unknown, now.gaps, span, given.limit)
+      no_fewer_seconds(now.covered, was.covered, span.start, span.end)
     }
 
     if unknown_sites_see(true, reported, actual, span) {
@@ -62,6 +68,7 @@ pub proof fn unknown_sites_only_tip_the_undecided(
     none_if_uncovered(was.unknown, span)
     long_one_stays(now.gaps, was.gaps, span, given.limit)
     long_one_stays(was.gaps, now.gaps, span, given.limit)
+    no_fewer_seconds(now.covered, was.covered, span.start, span.end)
   }
 }
 
@@ -101,4 +108,12 @@ proof fn long_one_stays(inner: [Window], outer: [Window], span: Span, limit: Int
   if inner.first_where(window => window.end - window.start > limit) is some(long) {
     stretch_is_in_one(outer, span, long.start, long.end)
   }
+}
+
+proof fn no_fewer_seconds(inner: [Window], outer: [Window], from: Int, to: Int) {
+  require every second in from..to {
+    if covers(inner, second) { covers(outer, second) }
+  }
+
+  claim seconds_covered(inner, from, to) <= seconds_covered(outer, from, to)
 }
