@@ -95,7 +95,7 @@ proof fn none_if_uncovered(merged: [Window], span: Span) {
 }
 
 // If `outer` has every second of `inner`, then it has a window that's as long as any of those.
-proof fn long_one_stays(inner: [Window], outer: [Window], span: Span, limit: Int) {
+pub proof fn long_one_stays(inner: [Window], outer: [Window], span: Span, limit: Int) {
   require is_merged(inner, span), is_merged(outer, span)
   require every second in span.start..span.end {
     if covers(inner, second) { covers(outer, second) }
@@ -110,7 +110,7 @@ proof fn long_one_stays(inner: [Window], outer: [Window], span: Span, limit: Int
   }
 }
 
-proof fn no_fewer_seconds(inner: [Window], outer: [Window], from: Int, to: Int) {
+pub proof fn no_fewer_seconds(inner: [Window], outer: [Window], from: Int, to: Int) {
   require every second in from..to {
     if covers(inner, second) { covers(outer, second) }
   }
