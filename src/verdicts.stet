@@ -66,6 +66,7 @@ pub fn Finding.shortfall(self) -> Int {
   claim result >= 0 and has_share_with(self, result)
   claim if result > 0 { not has_share_with(self, result - 1) }
 
+  if @min_covered == 0 { return 0 }  // This saves adding up the contacts.
   needed = (@min_covered.units * @timeline.span.length()).ceil_div(10_000)
   max(needed - total(@timeline.covered), 0)
 }
