@@ -46,7 +46,7 @@ option or file, and 3 if the report couldn't be written.
 
 ## Checking against a limit
 `check` takes the files and options of `run`, and says whether each site and the constellation keep
-their gaps within a limit.
+their gaps within a limit, and are covered for enough of the time.
 
     tmp/main check examples/sites.csv examples/elements.csv \
       --start 2027-01-07T03:00:00Z --end 2027-01-07T03:40:00Z --max-gap 16m --min-contact 385s
@@ -66,15 +66,18 @@ That prints:
 |-|-|
 | `--max-gap 16m` | The limit, in whole seconds, for the constellation and each site that has no `max_gap_s`. It's required |
 | `--min-contact 385s` | The shortest usable window, in whole seconds, which is 0s by default |
+| `--min-covered 99.5` | The least share of the span for which each site and the constellation have to be covered, in percent. It's from 0 to 100, no finer than a hundredth, and 0 by default |
 | `--csv` | Prints a table in place of the report |
 
 Only **contacts** count as covered. Those are a site's merged windows that last at least
 `--min-contact`, or touch the span's start or end, since they may go on outside it. The constellation
 is covered when any known site has a contact.
 
-A site or the constellation `fails` if a gap is longer than its limit, is `undecided` if a stretch of
-unknown time is, and otherwise `meets` it. Just those gaps and stretches are listed. Shares are
-rounded down, and say "at least" if some of the span is unknown. With `--csv`, the example prints:
+A site or the constellation `fails` if a gap is longer than its limit, or if it's known to be covered
+for less than `--min-covered`. It's `undecided` if a stretch of unknown time is longer than the limit,
+or if only unknown time could make up the share. Otherwise it `meets` them. Just the gaps and
+stretches that are over the limit are listed. Shares are rounded down, and say "at least" if some of
+the span is unknown. With `--csv`, the example prints:
 
     kind,name,verdict,limit_s,covered_s,gap_s,unknown_s,gaps,over,longest_gap_s
     site,Svalbard,meets,960,731,1669,0,2,0,919
@@ -83,6 +86,12 @@ rounded down, and say "at least" if some of the span is unknown. With `--csv`, t
 
 `gaps` counts all gaps, and `over` those longer than the limit. The last three cells are empty where
 there's unknown time.
+
+In the report, one that fails for its share gets a last row, with the fewest whole seconds more that
+would reach it. With just `--max-gap 20m --min-covered 30`, the example has:
+
+    Site Fairbanks: fails, limit 1,200 s, 23.66% covered, longest gap 1,085 s
+      short    of 30.00% by 152 s
 
 The exit code is 4 if any verdict is `fails`, else 1 if any site is unknown, else 0. Codes 2 and 3 are
 as in `run`, and come first.
@@ -138,8 +147,13 @@ the calculators taking turns in any order:
 **`check`** gets its sites' outcomes in the same way, and from there:
 - A site is covered in exactly the seconds of its contacts, and the constellation when any known site
   is. With no `--min-contact`, the gaps and unknown time are those of `run`.
-- Each verdict follows the rule above, with the limit that was read for that site, or else
-  `--max-gap`. Reading `max_gap_s` from the site's row is only tested.
+- Each verdict follows the rule above, with the share that was read from `--min-covered`, and the
+  limit that was read for that site, or else `--max-gap`. Reading the options, and `max_gap_s` from
+  the site's row, is only tested.
+- With a share of 0, only the limit decides a verdict, and there's no `short` row. Raising the share
+  never makes a verdict better.
+- One that `meets` never shows less than the required share, though what it shows is rounded. One with
+  a `short` row always does, and the row has the fewest whole seconds more that would reach it.
 - `meets` and `fails` would stand whatever the unknown sites had seen. An `undecided` would be `fails`
   if they had seen nothing, and `meets` if they had always had a satellite in view.
 - Covered, gap and unknown seconds add up to the span.
