@@ -121,14 +121,17 @@ has to fail when one of them does, since the sweep sees only its own exit code.
 ## What's proved
 **From what the calculators print to the report,** for any output, split into any chunks, and with
 the calculators taking turns in any order:
-- The sweep uses the sites, elements, span, time limit and window limit that it was given. There's at
-  least one site, and no two have the same name.
+- The sweep is planned with the sites, elements, span, time limit and window limit that were read.
+  There's at least one site, and no two have the same name. That the right program is then run, and
+  gets the site's coordinates, the span and the elements, is only tested.
 - Each site's outcome comes from the output and the ending of the calculator started for that site.
 - A site isn't given up for lack of files or processes to start its calculator while others run.
-- A calculator is believed only if it exited with 0, all of its output was read, and every line is
-  a window or is blank, and has at most 1,024 bytes. Its site is then covered in exactly the seconds
-  of the span that those lines show, so no line is dropped. Such a calculator is always believed, if
-  it prints fewer lines than `--max-windows`.
+- A site is known only if its calculator ended cleanly, and printed nothing but windows and blank
+  lines, of at most 1,024 bytes each. To end cleanly is to exit with 0 in time, with all output read
+  and no process left running. If it did all that, in fewer lines than `--max-windows`, the site is
+  always known.
+- A known site is covered in exactly the seconds of the span that its calculator's lines show, so no
+  line is dropped.
 - A calculator is stopped before its time limit only if it has printed a bad line, or more lines than
   `--max-windows`.
 - Merged windows are sorted and disjoint, and those that touch are joined. Covered time, gaps and
@@ -152,8 +155,9 @@ the calculators taking turns in any order:
   the site's row, is only tested.
 - With a share of 0, only the limit decides a verdict, and there's no `short` row. Raising the share
   never makes a verdict better.
-- One that `meets` never shows less than the required share, though what it shows is rounded. One with
-  a `short` row always does, and the row has the fewest whole seconds more that would reach it.
+- Rounding never makes a share contradict its verdict. The share that's shown is at least the required
+  one beside `meets`, and is less than it above a `short` row.
+- A `short` row has the fewest whole seconds more that would reach the required share.
 - `meets` and `fails` would stand whatever the unknown sites had seen. An `undecided` would be `fails`
   if they had seen nothing, and `meets` if they had always had a satellite in view.
 - Covered, gap and unknown seconds add up to the span.
@@ -161,14 +165,16 @@ the calculators taking turns in any order:
   src/check_wording.stet gives their text, byte for byte.
 - It exits with 0, 1 or 4 only when its output was written, and then by the rule above.
 
-These proofs start from the output and the endings that Stet's `children` reports, and they're about
-sweeps that finish. They show that each calculator is started with the time limit, and in a process
-tree that's to be killed with it, but not that the killing happens.
+These proofs are about sweeps that finish, and they trust what Stet's `children` reports of each
+calculator's output and ending. That has only the calculator's own exit code, so if it exits with 0
+after one of its workers has crashed, the lost windows count as gaps. It's proved that each calculator
+is started with the time limit, and set up to be killed along with its processes. The killing itself
+is only tested.
 
 **The built-in calculator** prints every pass that it finds, for each satellite. Its search ends,
 and a satellite's passes are sorted, apart and inside the span. Skipping ahead finds the same passes
-as trying every second, *provided that* a satellite's height above the minimum elevation changes no
-faster than the rate that's worked out from `speed_limit`. That condition is only tested.
+as trying every second, *provided that* no satellite rises or sinks faster than the rate that the
+calculator works out from its speed limit. That condition is only tested.
 
 ## What's checked at run time
 Kepler's equation has to be solved within 50 steps. If it weren't, the calculator would crash and
@@ -185,7 +191,8 @@ cases in the tests take 12 steps.
 - Timing and killing the calculators, `--jobs`, and the log. test/run.sh uses real calculators that
   crash, hang, flood and try to escape, and test/helpers.py ones that leave a process behind.
   src/main.tests runs a sweep under simulated faults.
-- That a calculator with more lines than `--max-windows` is believed if they merge into few enough.
+- That a site can be known though its calculator prints `--max-windows` lines or more, if they merge
+  into few enough windows as they arrive.
 - How a time is spelled. The proof of the report takes that from Stet's `time`, less the ".000".
 - Memory in bytes. test/flood.py keeps three endless floods under 300 MB. The report is built in
   memory, at about 125 bytes a gap, so 1,000 sites with 26,000 gaps each take over 3 GB. `check`
