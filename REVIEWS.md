@@ -50,3 +50,70 @@ owner could fairly want it. The first three give a misleading answer with no war
    `ulimit -d` it exits with 102. 1,000 sites with 26,000 gaps each took 3.2 GB for `run`, and 2.1 GB
    for `check`.
 9. **A calculator that sends SIGKILL to its parent** leaves its other processes running after the sweep.
+
+## 2027-01-07, second review, at 31779c7: one minor bug
+
+### Bug: calculators that flood can cost a healthy one its site
+It's logged, and gives unknown time, never a false gap. It takes a healthy calculator with tens of
+millions of lines to print, or a tight time limit.
+
+**Input,** on four cores. sites.csv has the sites `good`, `flood1`, `flood2` and `flood3`, each with
+`0,0,0`. This is `calc`, where `good` prints a window for each second of a year:
+
+    #!/bin/bash
+    case $1 in
+      --site=good)   paste -d' ' <(seq 0 31535999) <(seq 1 31536000) ;;
+      --site=flood*) yes '0 60' ;;
+      --site=spin*)  while :; do :; done ;;
+    esac
+
+    tmp/main run sites.csv examples/elements.csv --calculator ./calc \
+      --start 1970-01-01T00:00:00Z --end 1971-01-01T00:00:00Z --timeout 10s
+
+**The right answer** is "Site good: no gaps" and "Constellation: no gaps". NOTES.md's rule 7 says that
+a calculator that hangs or misbehaves costs only its own site, and neither of its exceptions applies.
+`good` takes 2 s alone. It gets that answer with `--jobs 1`, and also when the other three are named
+`spin1` to `spin3`, and so use a whole CPU each but print nothing.
+
+**The program,** in three runs of three, logged `good` as "killed at its time limit", and printed
+"Site good: unknown for the whole span" and "Constellation: unknown for the whole span". The same
+happens at the default time limit with 11 floods and `--jobs 12`, but not with 11 that spin.
+
+### What else was tried, on the built program
+- **Files:** 30 odd site names, columns that are repeated, blank, spaced or named `site`, ragged rows,
+  Latin-1 and UTF-16, and 17 spellings of a latitude, each through both `run` and `check`. Also 27
+  spellings of an epoch. None was misread, but for a no-break space after the heading `max_gap_s`,
+  which is another way into the first review's item 2.
+- **Known answers:** a geostationary satellite's horizon, a sun-synchronous orbit's hours and three
+  Molniya orbits for a year, and a constellation like GPS for a month. 220,000 printed times from the
+  years 1 to 9999 agreed with Python's.
+- **The same question in two ways:** 300 random sweeps gave the same gaps with the span cut in two, and
+  with the satellites doubled and shuffled, the sites reversed, 360 added to each longitude and the
+  times in other zones.
+- **Starting a calculator:** by PATH, a link or a path with spaces, and ones with no `#!`, with CRLF or
+  with no right to run. Its environment, limits and folder are the operator's.
+- **Helpers:** 6,000 calculators whose helpers read or print late, or that leave their input unread.
+  No line was lost.
+- **A real terminal:** Ctrl-C, Ctrl-\, Ctrl-Z, a hangup, `nohup`, `stty tostop`, and calculators that
+  prompt or that signal their group or parent. None outlived the sweep.
+- **Size:** 10,000 satellites over 8 sites for a day (4 s), 2.2 GB of elements, and a report that's cut
+  off by `ulimit -f` (exit 3).
+
+### For the owner to decide
+The first review's nine items still stand. These were seen too, and aren't counted as bugs. The first
+three give a misleading answer with no warning.
+1. **A calculator that uses the wrong units shows as one long gap.** If it prints milliseconds, or
+   counts from the span's start, all of its windows fall outside the span. In the README's example,
+   each site then has "1 gap, 2,400 s in all", nothing is logged, and the exit code is 0.
+2. **Elements of any age are taken.** With the example's epochs mistyped as 2026, or even 0027, the
+   report looks as usual, and Svalbard's gaps come to 1,946 s or 1,555 s in place of 1,669 s.
+3. **Of an option that's given twice, the last wins.** With `--max-gap 10m --max-gap 20m`, both of the
+   example's sites meet the limit, though their longest gaps are 919 s and 1,085 s.
+4. **More jobs can lose healthy sites.** 32 calculators that each print 26 million lines are all known
+   with four jobs (84 s), and all killed at the default limit with `--jobs 32`. The default limit was
+   also too short for the built-in one at 2 of 8 sites, with 10,000 satellites for 30 days.
+5. **A calculator can't ask for a password,** as ssh or sudo might. Its site is unknown, and its log
+   line says only "ended before all of its work was done". One more line, from the runtime, mentions
+   the terminal, but advises `group: :inherit`, which an operator can't set.
+6. **Each running calculator costs the sweep a copy of the elements file.** With 200 MB of elements,
+   it took 0.4 GB for one job and 3.2 GB for 16.
