@@ -1,13 +1,7 @@
 # Notes
 
 ## Open questions
-1. Is `undecided` right when the known time falls short of `--min-covered`, but some of the span is
-   unknown? The ticket says that less than the share `fails`, and doesn't mention unknown sites. They
-   may have seen the rest, so rule 10 is kept: the verdict is `undecided`, and the exit code is 1
-   unless something else fails.
-2. Should such an `undecided` have a row that says why? The ticket gives the `short` row only to one
-   that fails, so it has none. Its line still says "at least 18.77% covered", or "unknown for the
-   whole span".
+None.
 
 ## Rules that must always hold
 1. A site's merged windows are sorted and disjoint, and two that touch are joined.
@@ -28,6 +22,8 @@
 13. `--min-covered 0` is the same as leaving it out, and then only the limit decides a verdict.
 14. Raising `--min-covered` never makes a verdict better. From best to worst, they're `meets`,
     `undecided` and `fails`.
+15. If only unknown time could make up the share, and no gap is over the limit, the verdict is
+    `undecided`, and it gets no `short` row.
 
 ## Other rules
 - The constellation has a gap when *no* site has a satellite in view, or for `check`, a contact.
