@@ -304,6 +304,7 @@ const svalbard = "Svalbard,78.23,15.39,5"
 const fairbanks = "Fairbanks,64.86,-147.85,10"
 const arctic = "{sites_header}{svalbard}\n{fairbanks}\n"
 const check_until = "check sites elements --start 2027-01-07T03:00:00Z --end 2027-01-07T03"
+const run_until = check_until.replace("check", "run")
 
 test "a check passes if no gap is longer than the limit" {
   with_polar_orbits(arctic, () => {
@@ -391,10 +392,13 @@ test "a check refuses bad times and files before any calculator starts" {
   })
 }
 
-// Returns the two arctic sites, with these cells for their own limits.
-fn arctic_with_limits(first: Str, second: Str) -> Text {
-  "{sites_header.trim()},max_gap_s\n{svalbard},{first}\n{fairbanks},{second}\n"
+// Returns the two arctic sites, with more columns.
+fn arctic_with(headings: Str, first: Str, second: Str) -> Text {
+  "{sites_header.trim()},{headings}\n{svalbard},{first}\n{fairbanks},{second}\n"
 }
+
+// Returns the two arctic sites, with these cells for their own limits.
+fn arctic_with_limits(first: Str, second: Str) -> Text { arctic_with("max_gap_s", first, second) }
 
 test "a site may have its own limit, and a pass that's too short ends no gap" {
   with_polar_orbits(arctic_with_limits("919", ""), () => {
@@ -454,7 +458,7 @@ test "a limit may be 0, or as long as the span" {
 test "check refuses a site's bad limit, and run ignores it" {
   with_polar_orbits(arctic_with_limits("600", "-1"), () => {
     expect refusal("{check_until}:40:00Z --max-gap 10m").contains("max_gap_s")
-    expect run_command("{check_until.replace("check", "run")}:40:00Z").exit_code == 0
+    expect run_command("{run_until}:40:00Z").exit_code == 0
   })
 }
 
@@ -633,5 +637,37 @@ test "check refuses a bad share before any calculator starts, and run takes none
 
     expect refusal("{check} --min-covered=").contains("--min-covered")
     expect refusal("{first_minute} --min-covered 0").contains("unknown option")
+  })
+}
+
+test "check refuses a misspelled max_gap_s, and run ignores it" {
+  (heading, limit, form) = each(("Max_Gap_S", "600", ""), ("max gap (min)", "10", " --csv"))
+  with_polar_orbits(arctic_with(heading, limit, ""), () => {
+    message = refusal("{check_until}:40:00Z --max-gap 20m{form}")
+    expect message.contains(heading) and message.contains("max_gap_s")
+
+    result = run_command("{run_until}:40:00Z")
+    expect result.exit_code == 0 and result.stderr == ""
+    write_file("sites", arctic)
+    expect result == run_command("{run_until}:40:00Z")
+  })
+}
+
+test "beside max_gap_s, a heading that's like it is ignored" {
+  with_polar_orbits(arctic_with("max_gap_reason,max_gap_s", "contract,600", ","), () => {
+    result = run_command("{check_until}:40:00Z --max-gap 20m")
+    expect result.exit_code == 4 and result.stderr == ""
+    expect result.stdout == """
+      Span: 2027-01-07T03:00:00Z to 2027-01-07T03:40:00Z  2,400 s
+
+      Site Svalbard: fails, limit 600 s, 30.45% covered, longest gap 919 s
+        over     2027-01-07T03:05:46Z to 2027-01-07T03:18:16Z  750 s
+        over     2027-01-07T03:24:41Z to 2027-01-07T03:40:00Z  919 s
+      Site Fairbanks: meets, limit 1,200 s, 23.66% covered, longest gap 1,085 s
+      Constellation: meets, limit 1,200 s, 40.50% covered, longest gap 739 s
+
+      Sites: meets 1, fails 1, undecided 0
+
+      """
   })
 }
