@@ -46,3 +46,51 @@ test "reading limits refuses the same lists in the same words" {
   text = each("", "name\n", header) + each("", "a,0,0,0\na,1,1,1\n", " ,0,0,0\n", "a,91,0,0\n")
   expect problem_with(text) != "none" and problem_with_limits(text) == problem_with(text)
 }
+
+// These have no letters. The last two are a no-break space and a zero-width one.
+const fillers: [Str] = ["", "_", " ", "-", "(", "2", "\t", "\u{a0}", "\u{200b}"]
+
+type Filler = Int where 0 <= it < 9
+
+// How one letter of a heading is written, and what comes before it.
+data Stroke { before: Filler, is_capital: Bool }
+
+fn respelled(letters: Str, strokes: [Stroke]) -> Text {
+  var heading = ""
+  for at in 0..letters.size {
+    stroke = strokes.get(at) else Stroke { before: 0, is_capital: false }
+    letter = letters[at..at + 1]
+    heading.add(fillers[stroke.before])
+    heading.add(if stroke.is_capital { letter.upper_ascii() } else { copy letter })
+  }
+
+  heading
+}
+
+// Returns a file with one site, which has 600 in each of these further columns.
+fn file_with(headings: [Str]) -> Text {
+  "{header.trim()},{headings.join(",")}\na,0,0,0{",600".repeat(headings.size)}\n"
+}
+
+test "however a limit's heading is spelled, the limit is never dropped" (strokes: List<Stroke>) {
+  heading = respelled(each("maxgap", "maxgaps", "maxgapseconds"), strokes)
+  text = file_with(["note", heading])
+  if heading.trim() == "max_gap_s" {
+    expect parse_with_limits(text).1 == [600]
+  } else {
+    expect parse_with_limits(text) fails _
+    expect parse_with_limits(file_with([heading, " max_gap_s\t"])).1 == [600]
+  }
+
+  expect problem_with(text) == "none"
+}
+
+test "any other heading is ignored" (strokes: List<Stroke>) {
+  heading = respelled(each("", "maxga", "gapmax", "maximumgap", "amaxgap"), strokes)
+  expect parse_with_limits(file_with([heading, "é max_gap_s"])).1 == [none]
+}
+
+test "a misspelled heading is found wherever the header and the column are" {
+  start = each("", "\u{feff}", "\n\r\n")
+  expect problem_with_limits("{start}\"max, gap\",{header}5,a,0,0,0\n").contains("max, gap")
+}
