@@ -69,6 +69,7 @@ None.
 - `--min-covered` goes by its value, so `99.500`, `+99.5` and `9.95e1` are all taken as 99.5.
 - A site's limit is its `max_gap_s`, or `--max-gap` if that's blank or missing. The constellation's
   is always `--max-gap`. `run` ignores the column, whatever it holds.
+- Spaces and tabs around a heading don't count. Of several misspelled headings, the first is named.
 - `max_gap_s` may be written as `600` or `600.0`, and has to fit in 64 bits.
 - Shares are rounded down, so that 100.00% means every second. The tally's counts have commas.
 - The table has names as they are, even one that a spreadsheet would take for a formula.

@@ -100,6 +100,10 @@ as in `run`, and come first.
 Both are CSV with a header, as in examples/. Angles are in degrees, and other columns are ignored.
 - **Sites:** `name`, `latitude` (north), `longitude` (east) and `min_elevation`. `check` also
   reads `max_gap_s`, if it's there: a site's own limit in whole seconds, or blank for `--max-gap`.
+  If it isn't there, `check` refuses any heading that begins with "maxgap", ignoring case and
+  everything but its letters, such as `Max_Gap_S` or `max gap (min)`. That can't catch other
+  spellings, such as `mx_gap_s` or `limit`, a misspelled column beside a real `max_gap_s`, or limits
+  that are in minutes.
 - **Elements:** `epoch`, `semi_major_axis_km`, `eccentricity`, `inclination`, `raan`,
   `arg_of_perigee` and `mean_anomaly`. These are mean elements, for the equator and equinox of date.
 

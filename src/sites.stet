@@ -2,6 +2,7 @@
 import csv
 import error
 import format
+import unicode
 import ./verdicts { Limit }
 
 // A name is printed in the report, where a line break could pass for another site's line.
@@ -49,11 +50,39 @@ Row is csv.Csv
 pub fn parse_with_limits(text: Str) -> (List<Site>, List<Limit?>) {
   claim if succeeds { is_valid_list(result.0) and result.1.size == result.0.size }
 
+  check_headings(text)
   options = csv.RecordOptions { trim_cells: true, allow_missing: ["max_gap_s"] }
   rows = csv.decode<Row>(text, ',', options)
   sites = rows.map(row => row.site.value)
   check_list(sites)
   (sites, rows.map(row => row.max_gap_s))
+}
+
+pub data MisspelledHeading { heading: Text }
+
+MisspelledHeading is Shown {
+  fn text(self) -> LogLine {
+    "the heading {@heading} has to be max_gap_s, with limits in seconds"
+  }
+}
+
+// What `trim_cells` removes from around a heading.
+const padding = ascii_set(" \t")
+
+// The limits' column is optional, so one with a misspelled heading would be ignored like any other.
+fn check_headings(text: Str) {
+  var header = csv.reader(text, ',')
+  if not header.next() { return }
+  if header.row.any(heading => heading.trim_chars(padding) == "max_gap_s") { return }
+  for heading in header.row {
+    if letters_of(heading).lower_ascii().starts_with("maxgap") {
+      fail MisspelledHeading { heading }
+    }
+  }
+}
+
+fn letters_of(heading: Str) -> Text {
+  unicode.split_where(heading, char => not unicode.is_letter(char)).join("")
 }
 
 fn check_list(sites: [Site]) {

@@ -73,7 +73,7 @@ fn file_with(headings: [Str]) -> Text {
 }
 
 test "however a limit's heading is spelled, the limit is never dropped" (strokes: List<Stroke>) {
-  heading = respelled(each("maxgap", "maxgaps", "maxgapseconds"), strokes)
+  heading = respelled(each("maxgap", "maxgaps", "max_gap_s", "maxgapseconds"), strokes)
   text = file_with(["note", heading])
   if heading.trim() == "max_gap_s" {
     expect parse_with_limits(text).1 == [600]
