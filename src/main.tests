@@ -671,3 +671,30 @@ test "beside max_gap_s, a heading that's like it is ignored" {
       """
   })
 }
+
+test "of two limits or shares, neither is dropped" {
+  with_polar_orbits(arctic, () => {
+    check = "{check_until}:40:00Z --max-gap 10m"
+    expect refusal("{check} --max-gap 20m").contains("--max-gap")
+    expect refusal("{check} --min-covered 99 --min-covered 1").contains("--min-covered")
+    expect refusal("{run_until}:40:00Z --jobs 2 --jobs 2").contains("--jobs")
+  })
+}
+
+test "every command refuses each of its options twice, even with the same value" {
+  with_three_sites(() => {
+    limits = "--timeout=5s --jobs=2 --calculator=calc --max-windows=9"
+    shared = "--start=1970-01-01T00:00:00Z --end=1970-01-01T00:01:00Z {limits}"
+    command = each(
+      "run sites elements {shared}",
+      "check sites elements {shared} --max-gap=1m --min-contact=1s --min-covered=5 --csv",
+      "{at_the_pole} --start=0 --end=9",
+    )
+
+    for option in command.words().filter(word => word.starts_with("--")) {
+      for again in [copy option, option.replace("=", " ")] {
+        expect refusal("{command} {again}").contains("{option.cut('=').0} was given twice")
+      }
+    }
+  })
+}
