@@ -42,7 +42,8 @@ listed as unknown for the constellation, and not as a gap.
 | `--calculator ./mine` | A calculator of your own |
 
 The exit code is 0 if every site is known, even with gaps, 1 if any site is unknown, 2 for a bad
-option or file, and 3 if the report couldn't be written.
+option or file, and 3 if the report couldn't be written. Every command refuses an option that's given
+twice, even with the same value.
 
 ## Checking against a limit
 `check` takes the files and options of `run`, and says whether each site and the constellation keep

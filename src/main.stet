@@ -273,8 +273,21 @@ fn print_lines(passes: [Window]) {
   io.with_stdout(add => for pass in passes { add("{pass.start} {pass.end}\n") })
 }
 
+fn read_action() -> Action {
+  action = cli.read<Action>("sweep", reject_repeats: true)
+
+  // That lets a repeated flag through. After `--`, the same word is a file's name.
+  words = Env.args()
+  options = words[..words.find_where(word => word == "--") else words.size]
+  if options.count(word => word == "--csv") > 1 {
+    fail cli.invalid("sweep", "--csv was given twice")
+  }
+
+  action
+}
+
 fn main() -> u8 {
-  action = cli.read<Action>("sweep") catch e { return cli.report(e) }
+  action = read_action() catch e { return cli.report(e) }
   match action {
     :run(sites_file, elements_file, options) => run_sweep(sites_file, elements_file, options)
     :check(sites_file, elements_file, options, check) =>

@@ -274,10 +274,12 @@ fn refusal(arguments: Str) -> Text {
 
 test "bad options and files are refused before any calculator starts" {
   with_three_sites(() => {
-    expect refusal("{first_minute} --end 1970-01-01T00:00:00Z").contains("after --start")
-    expect refusal("{first_minute} --end 1970-01-01T00:00:09.5Z").contains("whole second")
-    expect refusal("{first_minute} --start 0000-01-01T00:00:00+01:00").contains("years 0 to 9999")
-    expect refusal("{first_minute} --end 9999-12-31T23:59:60Z").contains("years 0 to 9999")
+    until = "run sites elements --start 1970-01-01T00:00:00Z --end"
+    since = "run sites elements --end 1970-01-01T00:01:00Z --start"
+    expect refusal("{until} 1970-01-01T00:00:00Z").contains("after --start")
+    expect refusal("{until} 1970-01-01T00:00:09.5Z").contains("whole second")
+    expect refusal("{since} 0000-01-01T00:00:00+01:00").contains("years 0 to 9999")
+    expect refusal("{until} 9999-12-31T23:59:60Z").contains("years 0 to 9999")
     expect refusal("{first_minute} --jobs 0").contains("at least 1")
     expect refusal("{first_minute} --max-windows 0").contains("at least 1")
     expect refusal("{first_minute} --timeout 0s").contains("more than 0s")
@@ -384,7 +386,7 @@ test "a check refuses bad times and files before any calculator starts" {
 
     expect refusal("{first_minute} --max-gap 1m").contains("unknown option")
     valid = "{check_minute} --max-gap 1m"
-    expect refusal("{valid} --end 1970-01-01T00:00:00Z").contains("after --start")
+    expect refusal(valid.replace("00:01:00Z", "00:00:00Z")).contains("after --start")
     write_file("elements", elements_header)
     expect refusal(valid) == "sweep: the elements: it has no satellites\n"
     write_file("sites", sites_header)
@@ -696,5 +698,14 @@ test "every command refuses each of its options twice, even with the same value"
         expect refusal("{command} {again}").contains("{option.cut('=').0} was given twice")
       }
     }
+  })
+}
+
+test "a file that's named like an option isn't a repeat of it" {
+  with_polar_orbits(arctic, () => {
+    write_file("--csv", arctic)
+    options = "{check_until.replace(" sites elements", "")}:40:00Z --max-gap 20m --csv"
+    result = run_command("{options} -- --csv elements")
+    expect result.exit_code == 0 and result == run_command("{options} sites elements")
   })
 }

@@ -53,7 +53,8 @@ expect_sleeper_gone() {
   exit 1
 }
 
-options="--start 1970-01-01T00:00:00Z --end 1970-01-01T00:01:00Z --calculator ./calculator"
+span="--start 1970-01-01T00:00:00Z --end 1970-01-01T00:01:00Z"
+options="$span --calculator ./calculator"
 
 write_sites reads -ignores crashes killed hangs floods babbles abandons
 code=0
@@ -108,7 +109,7 @@ if __name__ == "__main__":
 END
 chmod +x pool
 write_sites a b c
-"$PROGRAM" run sites.csv large $options --calculator ./pool > out
+"$PROGRAM" run sites.csv large $span --calculator ./pool > out
 test "$(grep -c '^Site .*: 1 gap, 40 s in all' out)" -eq 3
 
 # A report that can't be written isn't taken for a success.
