@@ -709,3 +709,20 @@ test "a file that's named like an option isn't a repeat of it" {
     expect result.exit_code == 0 and result == run_command("{options} sites elements")
   })
 }
+
+fn outside_warning(site: Str) -> Text { "warn: every window is outside the span site=\"{site}\"\n" }
+
+test "a calculator with the wrong units is logged, and the answer stays the same" {
+  with_three_sites(() => {
+    command = each("{run_until}:40:00Z", "{check_until}:40:00Z --max-gap 20m --min-contact 1m")
+    script("c", [:stdout("1799291000 1799291001\n")])  // This is too short for a contact.
+    for site in ["a", "b"] { script(site, []) }
+    quiet = run_command("{command} --calculator calc")
+    expect quiet.stderr == ""
+
+    script("a", [:stdout("1799290800000 1799291146000\n")])  // in milliseconds
+    script("b", [:stdout("0 346\n1096 1481\n")])             // from the span's start
+    expect run_command("{command} --calculator calc")
+      == CommandResult { ..quiet, stderr: outside_warning("a") + outside_warning("b") }
+  })
+}
