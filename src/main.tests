@@ -726,3 +726,42 @@ test "a calculator with the wrong units is logged, and the answer stays the same
       == CommandResult { ..quiet, stderr: outside_warning("a") + outside_warning("b") }
   })
 }
+
+// Times at and around both ends of the first minute.
+table Edge    | second: Int {
+  long_before | -5
+  just_before | -1
+  at_start    | 0
+  after_start | 1
+  before_end  | 59
+  at_end      | 60
+  long_after  | 65
+}
+
+test "a site is logged just if it's known and saw something, but nothing in the span" (
+  edges: List<(Edge, Edge)>,
+  fate: Fate,
+  pause_at: u8,
+) {
+  with_three_sites(() => {
+    // The three sites print the first one, two and three of the windows.
+    var expected = List<Text>()
+    for at, site in ["a", "b", "c"] {
+      pairs: List<(NearSpan, NearSpan)> =
+        edges.first_items(at + 1).map(((a, b)) => (a.second, b.second))
+      behavior = Behavior { pairs, pause_at, fate: if site == "b" { fate } else { :ends } }
+      behavior.register(site)
+      saw_something = pairs.any(((a, b)) => a != b)
+      if saw_something and expected_seconds([behavior]) == "g".repeat(60) {
+        expected.push(outside_warning(site))
+      }
+    }
+
+    for command in [scripted, "{check_minute} --calculator calc --max-gap 1m --min-contact 1m"] {
+      result = run_command(command)
+      warnings = result.stderr.lines().filter(line => not line.contains("marked unknown"))
+      expect warnings.map(line => "{line}\n") == expected
+      expect result.exit_code == if fate is :ends { 0 } else { 1 }
+    }
+  })
+}
