@@ -24,6 +24,8 @@ None.
     `undecided` and `fails`.
 15. If only unknown time could make up the share, and no gap is over the limit, the verdict is
     `undecided`, and it gets no `short` row.
+16. A warning never changes the report, the table or the exit code, and is logged exactly when its
+    rule in README.md says.
 
 ## Other rules
 - The constellation has a gap when *no* site has a satellite in view, or for `check`, a contact.
@@ -52,6 +54,8 @@ None.
   and then as they arrive, so a calculator may be stopped though its later windows would have joined
   them up.
 - A calculator that exits with 0 and prints nothing saw nothing, so its whole span is a gap.
+- Sites whose windows are all outside the span are logged once every calculator has ended, in the
+  order of their file.
 - A calculator's standard error is shown only if it fails, and then just the last 500 bytes.
 - A sweep that's ended by a signal while its calculators run prints no report.
 

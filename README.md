@@ -123,6 +123,16 @@ It prints one `START END` line for each window, in whole seconds since 1970, and
 windows may be in any order, overlap, and reach outside the span. If it starts other processes, it
 has to fail when one of them does, since the sweep sees only its own exit code.
 
+If a known site's calculator printed a window that isn't empty, but none that has a second in the
+span, it may be printing milliseconds, or counting from the span's start. So `run` and `check` log:
+
+    warn: every window is outside the span site="Svalbard"
+
+That changes neither the output nor the exit code, since a stored list of passes can rightly miss a
+short span. Windows that `--min-contact` drops still count as inside. It can't catch wrong times if
+even one second of them lands in the span, as with the wrong time zone over a long span, or a
+calculator that prints nothing, or only empty windows.
+
 ## What's proved
 **From what the calculators print to the report,** for any output, split into any chunks, and with
 the calculators taking turns in any order:

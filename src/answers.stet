@@ -4,7 +4,7 @@ import system
 import ./coverage { Outcome }
 import ./printout {
   are_readable, damage_stays, ended_lines, is_beyond_repair, lines_show, max_line_bytes, open_line,
-  parse_line, piece_extends_line,
+  parse_line, piece_extends_line, shows_something,
 }
 import ./windows { Span, Window, covers, in_span, merge }
 
@@ -87,6 +87,8 @@ pub type Answer {
   line: List<u8> = [],
   line_count: Int = 0,
   bad_line: Int? = none,
+  // Whether any window wasn't empty, which `seen` forgets if it's outside the span.
+  saw_something: Bool = false,
   error_tail: List<u8> = [],
 }
   claim @line.size <= max_line_bytes and @error_tail.size <= kept_error_bytes
@@ -94,6 +96,7 @@ pub type Answer {
   claim if @bad_line is none and not @seen.is_full() {
     @line == open_line(@output)
       and are_readable(ended_lines(@output))
+      and @saw_something == (any line in ended_lines(@output) { shows_something(line) })
       and every second in @seen.span.start..@seen.span.end {
         covers(@seen.windows, second) == lines_show(ended_lines(@output), second)
       }
@@ -133,6 +136,14 @@ pub spec fn is_faithful(
       }
     :unknown => not is_clean(ending) or not are_readable(lines) or lines.size > max_windows
   }
+}
+
+// Whether the site is known, and its calculator saw something, but nothing in the span.
+pub spec fn is_all_outside(outcome: Outcome, output: [u8], span: Span) -> Bool {
+  lines = output.parts('\n')
+  outcome is :known(_)
+    and (any line in lines { shows_something(line) })
+    and every second in span.start..span.end { not lines_show(lines, second) }
 }
 
 pub fn Answer.new(span: Span, max_windows: MaxWindows) -> Answer {
@@ -185,7 +196,10 @@ fn Answer.end_line(edit self) {
   @output = proof_only(@output + ['\n'])
   @line_count += 1
   match parse_line(@line) {
-    :window(window) => @seen.add(window)
+    :window(window) => {
+      if window.start < window.end { @saw_something = true }
+      @seen.add(window)
+    }
     :blank => {}
     :bad => @bad_line = @line_count
   }
@@ -208,6 +222,7 @@ pub fn Answer.is_spoiled(self) -> Bool { @bad_line is not none or @seen.is_full(
 // Reads a last line that has no line ending. After a failure it may be cut short, so it's ignored.
 pub fn Answer.finish(edit self, ending: exec.RunResult) {
   claim is_faithful(@outcome(ending), old @output, ending, old @seen.span, old @seen.max_windows)
+  claim @missed_span(ending) == is_all_outside(@outcome(ending), old @output, old @seen.span)
 
   if ending.status is not :exited(0) or @is_spoiled() { return }
   @end_line()
@@ -235,4 +250,9 @@ pub fn Answer.outcome(self, ending: exec.RunResult) -> Outcome {
   claim if result is :known(printed) { printed == @seen.windows }
 
   if @problem(ending) is none { :known(@seen.windows) } else { :unknown }
+}
+
+// Whether a finished answer is believed, and all that it saw was clipped away.
+pub fn Answer.missed_span(self, ending: exec.RunResult) -> Bool {
+  @problem(ending) is none and @saw_something and @seen.windows.is_empty()
 }

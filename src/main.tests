@@ -200,6 +200,10 @@ fn expected_seconds(calculators: [Behavior]) -> Text {
   letters.join("")
 }
 
+fn Behavior.misses_span(self) -> Bool {
+  @pairs.any(((a, b)) => a != b) and expected_seconds([self]) == "g".repeat(60)
+}
+
 // Reads the same letters back from each section of a report.
 fn reported_seconds(report: Str) -> List<Text> {
   report.split_text("\n\n").list()[1..].map(section => {
@@ -234,7 +238,8 @@ test "a whole sweep agrees with a second-by-second model" (
       == all.map(it => expected_seconds([it])) + [expected_seconds(all)]
 
     failures = all.count(it => it.fate is not :ends)
-    expect result.stderr.lines().size == failures and result.exit_code == min(failures, 1)
+    expect result.stderr.lines().size == failures + all.count(it => it.misses_span())
+    expect result.exit_code == min(failures, 1)
   })
 }
 
@@ -751,10 +756,7 @@ test "a site is logged just if it's known and saw something, but nothing in the 
         edges.first_items(at + 1).map(((a, b)) => (a.second, b.second))
       behavior = Behavior { pairs, pause_at, fate: if site == "b" { fate } else { :ends } }
       behavior.register(site)
-      saw_something = pairs.any(((a, b)) => a != b)
-      if saw_something and expected_seconds([behavior]) == "g".repeat(60) {
-        expected.push(outside_warning(site))
-      }
+      if behavior.misses_span() { expected.push(outside_warning(site)) }
     }
 
     for command in [scripted, "{check_minute} --calculator calc --max-gap 1m --min-contact 1m"] {

@@ -22,6 +22,15 @@ pub spec fn line_shows(line: [u8], second: Int) -> Bool {
     and start <= second < end
 }
 
+// Whether the line is a window that has any second in it.
+pub spec fn shows_something(line: [u8]) -> Bool {
+  words = line.word_list()
+  words.size == 2
+    and parsed_int(words[0]) is some(start)
+    and parsed_int(words[1]) is some(end)
+    and start < end
+}
+
 pub spec fn is_readable(line: [u8]) -> Bool {
   line.size <= 1024 and (line.word_list().is_empty() or is_window(line))
 }
@@ -40,6 +49,7 @@ pub type Line = window(Window) | blank | bad
 pub fn parse_line(line: [u8]) -> Line {
   claim (result is :blank) == line.word_list().is_empty()
   claim (result is :window(_)) == is_window(line)
+  claim if result is :window(window) { (window.start < window.end) == shows_something(line) }
   claim if result is :window(window) {
     every second: Int {
       (window.start <= second < window.end) == line_shows(line, second)

@@ -86,6 +86,7 @@ pub fn run(plan: Plan) -> List<Outcome> {
   claim if succeeds { Children<Int>.add.calls.size == plan.sites.size }
 
   var outcomes = List.filled(plan.sites.size, Outcome.unknown)
+  var missed_span = List.filled(plan.sites.size, false)
   var calculators = Children<Int>.new(max_queued_bytes: plan.elements.size)
   var running = Map<Int, Answer>(), next_site = 0
   var is_out_of_room = false  // whether the system has refused a start since the latest exit
@@ -129,14 +130,19 @@ pub fn run(plan: Plan) -> List<Outcome> {
         :error(index, chunk) => running[index].add_error(chunk)
         :writable(_) => {}
         :exited(index, ending) => {
-          answer = running.swap_remove(index) else panic("a child exits only once")
-          outcomes[index] = conclude(plan.sites[index], answer, ending)
+          var answer = running.swap_remove(index) else panic("a child exits only once")
+          answer.finish(ending)
+          log_failure(plan.sites[index], answer, ending)
+          outcomes[index] = answer.outcome(ending)
+          missed_span[index] = answer.missed_span(ending)
           is_out_of_room = false
         }
       }
     }
   }
 
+  // A log that nobody is reading would hold up the calculators, so these wait until all have ended.
+  log_missed_spans(plan.sites, missed_span)
   outcomes
 }
 
@@ -201,15 +207,18 @@ fn command_for(site: Site, plan: Plan) -> Command {
   }
 }
 
-fn conclude(site: Site, take unfinished: Answer, ending: exec.RunResult) -> Outcome {
-  var answer = unfinished
-  answer.finish(ending)
-  if answer.problem(ending) is some(problem) {
-    var fields: List<(LogLine, LogLine)> = [("site", "{site.name}"), ("calculator", "{problem}")]
-    errors = answer.error_text()
-    if not errors.is_empty() { fields.push(("stderr", "{errors}")) }
-    logging.warn("site marked unknown", fields)
-  }
+fn log_failure(site: Site, answer: Answer, ending: exec.RunResult) {
+  problem = answer.problem(ending) else return
+  var fields: List<(LogLine, LogLine)> = [("site", "{site.name}"), ("calculator", "{problem}")]
+  errors = answer.error_text()
+  if not errors.is_empty() { fields.push(("stderr", "{errors}")) }
+  logging.warn("site marked unknown", fields)
+}
 
-  answer.outcome(ending)
+fn log_missed_spans(all_sites: [Site], missed_span: [Bool]) {
+  for index, site in all_sites {
+    if missed_span[index] {
+      logging.warn("every window is outside the span", [("site", "{site.name}")])
+    }
+  }
 }

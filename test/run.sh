@@ -30,6 +30,8 @@ case ${1#--site=} in
   freezes)  kill -STOP $$ ;;
   closes)   echo 0 60; exec sleep 60 <&- >&- 2>&- ;;
   rants)    yes >&2 ;;
+  outside*) echo 1000 2000 ;;
+  lengthy)  sleep 0.5; yes '0 20' | head -n 100000 ;;
   slow*)    sleep 0.2; echo 0 20 ;;
   first)    head -c 1 > /dev/null; test ! -e last-started ;;
   last)     touch last-started ;;
@@ -122,6 +124,15 @@ test "$code" -eq 3
 code=0
 "$PROGRAM" check sites.csv large $options --max-gap 0s > /dev/full 2> err || code=$?
 test "$code" -eq 3
+
+# Warnings change nothing, even if they can't be written, or fill a log that's read late.
+write_sites $(seq -f "outside%0900g" 100) lengthy
+"$PROGRAM" run sites.csv /dev/null $options > expected 2> err
+test "$(grep -c 'outside the span' err)" -eq 100
+"$PROGRAM" run sites.csv /dev/null $options > out 2> /dev/full
+cmp expected out
+"$PROGRAM" run sites.csv /dev/null $options --jobs 101 --timeout 4s 2>&1 > out | (sleep 6; cat > err)
+cmp expected out
 
 # A calculator gets its input without waiting for all of the others to be started.
 write_sites first $(seq 500) last
