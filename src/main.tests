@@ -296,13 +296,21 @@ test "bad options and files are refused before any calculator starts" {
   })
 }
 
-// Runs a scene on a machine that has these sites, and four satellites.
-fn with_polar_orbits(sites_text: Str, scene: fn()) {
+const fresh = "2027-01-07T00:00:00Z"
+
+// Returns the elements of four satellites, with these epochs.
+fn polar_orbits(epochs: [Str]) -> Text {
   var elements = copy elements_header
-  for angles in ["0,0,0", "0,0,180", "90,0,90", "90,0,270"] {
-    elements.add("polar,2027-01-07T00:00:00Z,7178,0.001,98.6,{angles}\n")
+  for at, angles in ["0,0,0", "0,0,180", "90,0,90", "90,0,270"] {
+    elements.add("polar,{epochs[at]},7178,0.001,98.6,{angles}\n")
   }
 
+  elements
+}
+
+// Runs a scene on a machine that has these sites, and four satellites.
+fn with_polar_orbits(sites_text: Str, scene: fn()) {
+  elements = polar_orbits([fresh, fresh, fresh, fresh])
   files: [(Str, [u8])] = [("sites", sites_text.bytes), ("elements", elements.bytes)]
   scenarios.run(main, autostart: false, files: files, other_programs: _ => main(), scene)
 }
@@ -765,5 +773,62 @@ test "a site is logged just if it's known and saw something, but nothing in the 
       expect warnings.map(line => "{line}\n") == expected
       expect result.exit_code == if fate is :ends { 0 } else { 1 }
     }
+  })
+}
+
+fn epoch_warning(count: Int, farthest: Str) -> Text {
+  "warn: epoch more than 30 days from the span satellites={count} farthest=\"{farthest}\"\n"
+}
+
+test "epochs with a mistyped year are logged once, and still used" {
+  with_polar_orbits(arctic, () => {
+    stale = "2026-01-07T00:00:00Z"
+    write_file("elements", polar_orbits([stale, stale, stale, stale]))
+    result = run_command("{run_until}:40:00Z")
+    expect result.exit_code == 0 and result.stderr == epoch_warning(4, stale)
+    expect result.stdout == """
+      Span: 2027-01-07T03:00:00Z to 2027-01-07T03:40:00Z  2,400 s
+
+      Site Svalbard: 2 gaps, 1,946 s in all
+        gap      2027-01-07T03:00:46Z to 2027-01-07T03:13:15Z  749 s
+        gap      2027-01-07T03:19:40Z to 2027-01-07T03:39:37Z  1,197 s
+        longest  2027-01-07T03:19:40Z to 2027-01-07T03:39:37Z  1,197 s
+
+      Site Fairbanks: 3 gaps, 1,591 s in all
+        gap      2027-01-07T03:00:00Z to 2027-01-07T03:13:17Z  797 s
+        gap      2027-01-07T03:18:50Z to 2027-01-07T03:31:06Z  736 s
+        gap      2027-01-07T03:39:02Z to 2027-01-07T03:40:00Z  58 s
+        longest  2027-01-07T03:00:00Z to 2027-01-07T03:13:17Z  797 s
+
+      Constellation: 3 gaps, 1,470 s in all
+        gap      2027-01-07T03:00:46Z to 2027-01-07T03:13:15Z  749 s
+        gap      2027-01-07T03:19:40Z to 2027-01-07T03:31:06Z  686 s
+        gap      2027-01-07T03:39:02Z to 2027-01-07T03:39:37Z  35 s
+        longest  2027-01-07T03:00:46Z to 2027-01-07T03:13:15Z  749 s
+
+      """
+
+    // An operator's own calculator may read the file in another way.
+    for site in ["Svalbard", "Fairbanks"] { script(site, []) }
+    expect run_command("{run_until}:40:00Z --calculator calc").stderr == ""
+  })
+}
+
+test "check logs an epoch that's 30 days and a second after the span" {
+  with_polar_orbits(arctic, () => {
+    late = "2027-02-06T03:40:01Z"
+    write_file("elements", polar_orbits([fresh, fresh, late, fresh]))
+    result = run_command("{check_until}:40:00Z --max-gap 20m")
+    expect result.exit_code == 0 and result.stderr == epoch_warning(1, late)
+    expect result.stdout == """
+      Span: 2027-01-07T03:00:00Z to 2027-01-07T03:40:00Z  2,400 s
+
+      Site Svalbard: meets, limit 1,200 s, 31.87% covered, longest gap 1,099 s
+      Site Fairbanks: meets, limit 1,200 s, 30.37% covered, longest gap 1,153 s
+      Constellation: meets, limit 1,200 s, 56.62% covered, longest gap 869 s
+
+      Sites: meets 2, fails 0, undecided 0
+
+      """
   })
 }
