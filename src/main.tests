@@ -832,3 +832,34 @@ test "check logs an epoch that's 30 days and a second after the span" {
       """
   })
 }
+
+// Epochs for the span from 03:00 to 03:40, ranked by how far beyond 30 days from it they are.
+table Epoch         | text: Str                     | rank: Int {
+  inside            | "2027-01-07T03:20:00Z"        | 0
+  just_early_enough | "2026-12-08T03:00:00Z"        | 0
+  just_late_enough  | "2027-02-06T03:40:00Z"        | 0
+  barely_early      | "2026-12-08T02:59:59.999999Z" | 1
+  barely_late       | "2027-02-06T03:40:00.000001Z" | 1
+  minute_early      | "2026-12-08T02:59:00Z"        | 2
+  minute_late       | "2027-02-06T03:41:00Z"        | 2
+  ancient           | "0027-01-07T00:00:00Z"        | 3
+  last_of_all       | "9999-12-31T23:59:59Z"        | 4
+}
+
+test "the far epochs are counted, and the first of the farthest is named" (
+  a: Epoch,
+  b: Epoch,
+  c: Epoch,
+  d: Epoch,
+  is_check: Bool,
+) {
+  with_polar_orbits("{sites_header}{svalbard}\n", () => {
+    all = [a, b, c, d]
+    write_file("elements", polar_orbits(all.map(epoch => epoch.text)))
+    far = all.filter(epoch => epoch.rank > 0).sorted_by(epoch => -epoch.rank)
+    expected = if far.first() is some(first) { epoch_warning(far.size, first.text) } else { "" }
+    command = if is_check { "{check_until}:40:00Z --max-gap 1h" } else { "{run_until}:40:00Z" }
+    result = run_command(command)
+    expect result.exit_code == 0 and result.stderr == expected
+  })
+}
