@@ -41,6 +41,8 @@ None.
   has control characters.
 - An orbit is refused if its perigee is underground or its apogee is beyond 1,500,000 km. With
   `--calculator`, the elements aren't checked.
+- Epochs are compared with the span to the microsecond. Far ones are logged, in UTC, before any
+  calculator starts.
 - A calculator's time limit counts from its own start, and a failed one isn't run again.
 - If the system is short of files, processes or memory to start a calculator, its site waits until
   another calculator ends, so fewer than `--jobs` may run. It's unknown if none is running.

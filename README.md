@@ -108,6 +108,16 @@ Both are CSV with a header, as in examples/. Angles are in degrees, and other co
 - **Elements:** `epoch`, `semi_major_axis_km`, `eccentricity`, `inclination`, `raan`,
   `arg_of_perigee` and `mean_anomaly`. These are mean elements, for the equator and equinox of date.
 
+Without `--calculator`, if any epoch is more than 30 days before the span's start or after its end,
+`run` and `check` log one line, with how many satellites are that far off, and the farthest epoch, or
+the first of those that tie:
+
+    warn: epoch more than 30 days from the span satellites=4 farthest="2026-01-07T00:00:00Z"
+
+That changes neither the output nor the exit code, since old elements may be meant. It can't catch a
+wrong epoch that's inside the span or within 30 days of it, the same wrong year in both the span and
+the epochs, or any epoch that goes to a calculator of your own.
+
 The built-in calculator is for planning. It follows Kepler orbits with the drift from the Earth's
 flattening (J2), and leaves out drag, the Sun and Moon, refraction, terrain and a site's height. On
 four cores, 48 satellites over 50 sites for a year take about a minute and 300 MB.

@@ -2,11 +2,14 @@
 // `sweep visibility` for each site.
 import cli
 import io
+import logging
+import time
 import unix
 import ./answers { MaxWindows }
 import ./check_report
 import ./check_table
 import ./check_wording { report_text, table_text }
+import ./epochs
 import ./orbits
 import ./report
 import ./runner { Plan }
@@ -36,6 +39,8 @@ data RunOptions {
 } where start < end, "--end has to be after --start"
 
 RunOptions is cli.Cli { calculator as "--calculator PROGRAM" }
+
+fn RunOptions.span(self) -> Span { Span { start: @start.seconds(), end: @end.seconds() } }
 
 type WholeSecond = Moment
   where it.micros() % 1_000_000 == 0, "must be a whole second",
@@ -210,7 +215,7 @@ fn plan_for(take ground_sites: List<Site>, take elements: List<u8>, options: Run
   Plan {
     sites: ground_sites,
     elements,
-    span: Span { start: options.start.seconds(), end: options.end.seconds() },
+    span: options.span(),
     calculator: options.calculator,
     jobs: options.jobs else Process.cpu_count(),
     time_limit: options.timeout,
@@ -222,8 +227,20 @@ fn plan_for(take ground_sites: List<Site>, take elements: List<u8>, options: Run
 // operator's own calculator may read any format.
 fn read_elements(file: cli.File, options: RunOptions) -> List<u8> {
   elements = io.read(file.path())
-  if options.calculator is none { _ = orbits.parse(elements.utf8_lossy()) }
+  if options.calculator is none {
+    log_far_epochs(orbits.parse(elements.utf8_lossy()), options.span())
+  }
+
   elements
+}
+
+fn log_far_epochs(satellites: [orbits.Orbit], span: Span) {
+  far = epochs.far_from(satellites.map(orbit => orbit.epoch), span) else return
+  farthest = time.format(far.farthest).replace(".000Z", "Z")
+  logging.warn("epoch more than 30 days from the span", [
+    ("satellites", "{far.count}"),
+    ("farthest", "{farthest}"),
+  ])
 }
 
 fn print_windows(options: VisibilityOptions) -> u8 {

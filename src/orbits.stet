@@ -47,7 +47,8 @@ data Drifting { at_epoch: F64, rate: F64 }
 fn Drifting.after(self, seconds: F64) -> F64 { (@at_epoch + @rate * seconds).floor_mod(tau) }
 
 pub type Orbit {
-  epoch: F64,
+  pub readonly epoch: Moment,
+  epoch_seconds: F64,  // the same, counted from 1970
   semi_major_axis: F64,
   eccentricity: F64,
   inclination: F64,
@@ -64,17 +65,18 @@ pub fn parse(text: Str) -> List<Orbit> {
 }
 
 fn Orbit.new(elements: Elements) -> Orbit {
-  epoch = (elements.epoch - Moment.epoch()).float_seconds()
+  epoch_seconds = (elements.epoch - Moment.epoch()).float_seconds()
   axis = elements.semi_major_axis_km
   inclination = elements.inclination.to_radians()
   cosine = inclination.cos()
   roundness = 1.0 - elements.eccentricity.powi(2)
   mean_motion = (gravitational_parameter / axis.powi(3)).sqrt()
   drift = 0.75 * j2 * mean_motion * (equatorial_radius / (axis * roundness)).powi(2)
-  greenwich = sidereal_angle_at_j2000 + earth_rotation_rate * (epoch - j2000)
+  greenwich = sidereal_angle_at_j2000 + earth_rotation_rate * (epoch_seconds - j2000)
 
   Orbit {
-    epoch,
+    epoch: elements.epoch,
+    epoch_seconds,
     semi_major_axis: axis,
     eccentricity: elements.eccentricity,
     inclination,
@@ -95,7 +97,7 @@ fn Orbit.new(elements: Elements) -> Orbit {
 
 // Returns the position from the Earth's center, with x toward longitude 0 and z toward the north.
 pub fn Orbit.position(self, second: Int) -> Vec3<F64> {
-  elapsed = F64(second) - @epoch
+  elapsed = F64(second) - @epoch_seconds
   anomaly = eccentric_anomaly(@mean_anomaly.after(elapsed), @eccentricity)
   from_perigee = vec3(
     @semi_major_axis * (anomaly.cos() - @eccentricity),
