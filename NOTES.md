@@ -1,7 +1,11 @@
 # Notes
 
 ## Open questions
-None.
+1. May a calculator's helpers have more than 2 s after it exits? Those 2 s go by the clock, and can't
+   be extended once it has started. So beside floods, a helper that still has tens of megabytes to
+   print can run out of time, and its site is then logged and unknown. That's short of rule 17. A
+   longer time would mend most of it, but would believe calculators that are unknown today, so the
+   2 s are kept. A calculator that waits for its helpers isn't affected.
 
 ## Rules that must always hold
 1. A site's merged windows are sorted and disjoint, and two that touch are joined.
@@ -26,6 +30,8 @@ None.
     `undecided`, and it gets no `short` row.
 16. A warning never changes the report, the table or the exit code, and is logged exactly when its
     rule in README.md says.
+17. A calculator that floods harms other sites no more than one that only uses the CPU (but see the
+    open question).
 
 ## Other rules
 - The constellation has a gap when *no* site has a satellite in view, or for `check`, a contact.
@@ -44,6 +50,10 @@ None.
 - Epochs are compared with the span to the microsecond. Far ones are logged, in UTC, before any
   calculator starts.
 - A calculator's time limit counts from its own start, and a failed one isn't run again.
+- A calculator gets back the time that the sweep spends on others while it may be waiting, which is
+  while it has 4,096 bytes or more in a pipe to be read, or has input still to be written. So one
+  that hangs without reading a large elements file is killed later beside floods, and one that's
+  just slow, and prints little, is killed at its limit.
 - If the system is short of files, processes or memory to start a calculator, its site waits until
   another calculator ends, so fewer than `--jobs` may run. It's unknown if none is running.
 - A calculator is believed if its helpers end within 2 s after it. Only its own exit code is seen, so
@@ -87,8 +97,8 @@ None.
 - A whole sweep has to fit in memory, since the report is built there and takes about twice its own
   size. 1,000 sites with 26,000 gaps each take 3.2 GB for `run` and 2 to 3 GB for `check`, and a year
   of 48 low satellites can give a site 43,000.
-- A time limit goes by the clock. If the sweep is suspended, or its log is piped to a pager that isn't
-  reading, a healthy calculator with much to print has to wait, and can be killed at its limit. Its
-  site is then unknown.
+- Apart from the time that's given back, a time limit goes by the clock. If the sweep is suspended,
+  or its log is piped to a pager that isn't reading, a healthy calculator with much to print has to
+  wait, and can be killed at its limit. Its site is then unknown.
 - The sweep needn't withstand a hostile calculator, which runs with the operator's rights. One that
   sends SIGKILL to its parent is unknown, but the processes that it started outlive the sweep.

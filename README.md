@@ -34,6 +34,11 @@ A site whose calculator is killed or crashes is logged on standard error, and is
 whole span. It may have seen a satellite at any time, so whatever the other sites don't cover is then
 listed as unknown for the constellation, and not as a gap.
 
+The sweep reads its calculators in turn. Time that one spends waiting while the others are read
+doesn't count toward its limit, so a calculator that floods harms other sites no more than one that
+only uses the CPU. Calculators that flood or hang are still killed, but the sweep may then take about
+as long as with `--jobs 1`. One that runs alone is killed at its limit.
+
 | Option | What it sets |
 |-|-|
 | `--timeout 5m` | The time limit for each calculator, which is 1m by default. It runs on while the sweep is suspended |
@@ -131,7 +136,8 @@ and in any format:
 
 It prints one `START END` line for each window, in whole seconds since 1970, and exits with 0. The
 windows may be in any order, overlap, and reach outside the span. If it starts other processes, it
-has to fail when one of them does, since the sweep sees only its own exit code.
+has to fail when one of them does, since the sweep sees only its own exit code. Any that it doesn't
+wait for have 2 s by the clock to end, and floods at other sites can use that up.
 
 If a known site's calculator printed a window that isn't empty, but none that has a second in the
 span, it may be printing milliseconds, or counting from the span's start. So `run` and `check` log:
@@ -215,6 +221,7 @@ cases in the tests take 12 steps.
   output and log, with a second-by-second model and with `run`.
 - Timing and killing the calculators, `--jobs`, and the log. test/run.sh uses real calculators that
   crash, hang, flood and try to escape, and test/helpers.py ones that leave a process behind.
+  test/crowded.py runs healthy and slow ones beside floods of several kinds.
   src/main.tests runs a sweep under simulated faults.
 - That a site can be known though its calculator prints `--max-windows` lines or more, if they merge
   into few enough windows as they arrive.

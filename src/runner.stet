@@ -7,6 +7,7 @@ import tasks
 import ./answers { Answer, MaxWindows, has_cause_to_stop, is_faithful }
 import ./coverage { Outcome }
 import ./sites { Site }
+import ./timers { Round, Timer, Turn }
 import ./windows { Span }
 
 // How long a calculator's own processes get to end once it has exited. Some can't end any sooner,
@@ -89,6 +90,7 @@ pub fn run(plan: Plan) -> List<Outcome> {
   var missed_span = List.filled(plan.sites.size, false)
   var calculators = Children<Int>.new(max_queued_bytes: plan.elements.size)
   var running = Map<Int, Answer>(), next_site = 0
+  var timers = Map<Int, Timer>(), is_busy = false
   var is_out_of_room = false  // whether the system has refused a start since the latest exit
 
   while next_site < plan.sites.size or not running.is_empty() {
@@ -105,22 +107,23 @@ pub fn run(plan: Plan) -> List<Outcome> {
       is_out_of_room = started is :failed(cause) and cause.is_transient() and not running.is_empty()
       if is_out_of_room { continue }
 
-      hand_over(edit calculators, next_site, started, plan)
+      timers[next_site] = hand_over(edit calculators, next_site, started, plan)
       running[next_site] = Answer.new(plan.span, plan.max_windows)
       next_site += 1
 
-      // Input is only written during a wait. Without this one, a calculator's time would run out
+      // Input is only written during a wait. Without one now, a calculator's time would run out
       // while a long list of others was being started.
-      tasks.limit_waits(0s, () => calculators.wait())
-    } else {
-      calculators.wait()
+      is_busy = true
     }
 
+    var round = begin_round(edit calculators, is_busy)
     while calculators.next() is some(event) {
       invariant 0 <= next_site <= plan.sites.size and outcomes.size == plan.sites.size
       invariant is_tracked(running, outcomes, next_site, events(), plan)
       invariant Children<Int>.add.calls.size == next_site == ended_count(events()) + running.size
 
+      began = Clock.monotonic()
+      turn = Turn.of(event)
       match take event {
         :output(index, chunk) => {
           edit answer = running[index]
@@ -128,17 +131,23 @@ pub fn run(plan: Plan) -> List<Outcome> {
           if answer.is_spoiled() { calculators.stop(index) }
         }
         :error(index, chunk) => running[index].add_error(chunk)
-        :writable(_) => {}
+        :writable(index) => timers[index].has_input_left = false
         :exited(index, ending) => {
           var answer = running.swap_remove(index) else panic("a child exits only once")
           answer.finish(ending)
           log_failure(plan.sites[index], answer, ending)
           outcomes[index] = answer.outcome(ending)
           missed_span[index] = answer.missed_span(ending)
+          _ = timers.swap_remove(index)
           is_out_of_room = false
         }
       }
+
+      round.turns.push(Turn { ..turn, took: Clock.monotonic() - began })
     }
+
+    end_round(edit calculators, edit timers, round)
+    is_busy = not round.turns.is_empty()
   }
 
   // A log that nobody is reading would hold up the calculators, so these wait until all have ended.
@@ -185,12 +194,37 @@ fn hand_over(
   index: Int,
   take started: exec.StartResult,
   plan: Plan,
-) {
+) -> Timer {
   if not calculators.add(index, started, plan.time_limit) { panic("a site is started only once") }
 
   // A calculator that didn't start takes no input, and is reported when it exits.
   if calculators.send(index, plan.elements) is :full { panic("the queue has room for the file") }
+
+  // It hasn't room for a second copy. Being refused one brings a `writable` event once the first is
+  // all written, which is the only way to learn of that and still close the input now.
+  again = calculators.send(index, plan.elements)
+  if again is :queued and not plan.elements.is_empty() { panic("the queue holds only one copy") }
   calculators.close(index)
+  Timer.new(index, Clock.monotonic() + plan.time_limit, has_input_left: again is :full)
+}
+
+// While the sweep is busy, it reads without waiting, so that idle time isn't taken for reading.
+fn begin_round(edit calculators: Children<Int>, is_busy: Bool) -> Round {
+  if not is_busy {
+    calculators.wait()
+    return Round { reading: 0s }
+  }
+
+  began = Clock.monotonic()
+  tasks.limit_waits(0s, () => calculators.wait())
+  Round { reading: Clock.monotonic() - began }
+}
+
+fn end_round(edit calculators: Children<Int>, edit timers: Map<Int, Timer>, round: Round) {
+  now = Clock.monotonic()
+  for index, edit timer in timers {
+    if timer.end_round(round, now) is some(left) { calculators.set_time_limit(index, left) }
+  }
 }
 
 fn command_for(site: Site, plan: Plan) -> Command {
