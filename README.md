@@ -81,9 +81,9 @@ is covered when any known site has a contact.
 
 A site or the constellation `fails` if a gap is longer than its limit, or if it's known to be covered
 for less than `--min-covered`. It's `undecided` if a stretch of unknown time is longer than the limit,
-or if only unknown time could make up the share. Otherwise it `meets` them. Just the gaps and
-stretches that are over the limit are listed. Shares are rounded down, and say "at least" if some of
-the span is unknown. With `--csv`, the example prints:
+or if only unknown time could make up the share, for which it gets no `short` row. Otherwise it
+`meets` them. Just the gaps and stretches that are over the limit are listed. Shares are rounded
+down, and say "at least" if some of the span is unknown. With `--csv`, the example prints:
 
     kind,name,verdict,limit_s,covered_s,gap_s,unknown_s,gaps,over,longest_gap_s
     site,Svalbard,meets,960,731,1669,0,2,0,919
@@ -163,8 +163,13 @@ the calculators taking turns in any order:
   always known.
 - A known site is covered in exactly the seconds of the span that its calculator's lines show, so no
   line is dropped.
-- A calculator is stopped before its time limit only if it has printed a bad line, or more lines than
-  `--max-windows`.
+- The sites that are picked for the "outside the span" warning are exactly those of its rule. Writing
+  their lines is only tested.
+- Apart from its time limit, a calculator is stopped only if it has printed a bad line, or more lines
+  than `--max-windows`.
+- Giving time back never makes a calculator's deadline earlier, and none is given for a round of
+  reading in which only it had anything to report. Setting that deadline, and that enough is given
+  back, are only tested.
 - Merged windows are sorted and disjoint, and those that touch are joined. Covered time, gaps and
   unknown time cover the span exactly, with no overlap.
 - A known site's gaps are exactly the seconds that its windows leave out. An unknown site is unknown
@@ -196,6 +201,10 @@ the calculators taking turns in any order:
   src/check_wording.stet gives their text, byte for byte.
 - It exits with 0, 1 or 4 only when its output was written, and then by the rule above.
 
+**The warning about epochs** is due exactly when one is more than 30 days from the span, and has the
+right count and the first of the farthest. Reading the epochs, leaving it out with `--calculator` and
+writing its line are only tested.
+
 These proofs are about sweeps that finish, and they trust what Stet's `children` reports of each
 calculator's output and ending. That has only the calculator's own exit code, so if it exits with 0
 after one of its workers has crashed, the lost windows count as gaps. It's proved that each calculator
@@ -216,9 +225,10 @@ cases in the tests take 12 steps.
 - The orbits and elevations. The speed limit and the rate above are tried on generated orbits, sites
   and years from the whole range that's allowed. test/model.py compares a whole report with a
   separate model of the same physics, but nothing is compared with real tracking data.
-- Reading the options and the CSV files, a calculator's arguments and their use by the built-in one,
-  and that its input arrives. test/check_model.py compares `check`, from its options and files to its
-  output and log, with a second-by-second model and with `run`.
+- Reading the options and the CSV files, with the refusals of repeated options and misspelled headings.
+- A calculator's arguments and their use by the built-in one, and that its input arrives.
+- test/check_model.py compares `check`, from its options and files to its output and log, with a
+  second-by-second model and with `run`.
 - Timing and killing the calculators, `--jobs`, and the log. test/run.sh uses real calculators that
   crash, hang, flood and try to escape, and test/helpers.py ones that leave a process behind.
   test/crowded.py runs healthy and slow ones beside floods of several kinds.

@@ -226,7 +226,13 @@ pub fn Answer.finish(edit self, ending: exec.RunResult) {
 
   if ending.status is not :exited(0) or @is_spoiled() { return }
   @end_line()
-  if not @is_spoiled() { @seen.merge_all() }
+  if @is_spoiled() { return }
+  @seen.merge_all()
+
+  // Any window that's left has a second in the span.
+  prove if @seen.windows.first() is some(first) {
+    in_span(@seen.span, first.start) and lines_show(ended_lines(@output), first.start)
+  }
 }
 
 pub fn Answer.problem(self, ending: exec.RunResult) -> Problem? {

@@ -4,7 +4,7 @@ import cli
 import exec { any_argument }
 import logging
 import tasks
-import ./answers { Answer, MaxWindows, has_cause_to_stop, is_faithful }
+import ./answers { Answer, MaxWindows, has_cause_to_stop, is_all_outside, is_faithful }
 import ./coverage { Outcome }
 import ./sites { Site }
 import ./timers { Round, Timer, Turn }
@@ -59,6 +59,14 @@ pub fn run(plan: Plan) -> List<Outcome> {
   claim result.size == plan.sites.size
   claim every index, outcome in result { is_own_outcome(outcome, index, events(), plan) }
 
+  // The sites that are picked for the warning are just those whose windows all missed the span.
+  claim last log_missed_spans(all_sites, picked) returned _
+    and identical(all_sites, plan.sites)
+    and picked.size == result.size
+    and every index, outcome in result {
+      picked[index] == is_all_outside(outcome, output_of(index, events()), plan.span)
+    }
+
   // The child that has a site's key was started for that site, and has the time limit.
   claim before Children<Int>.add(_, key, child, timeout) {
     timeout == plan.time_limit
@@ -95,8 +103,9 @@ pub fn run(plan: Plan) -> List<Outcome> {
 
   while next_site < plan.sites.size or not running.is_empty() {
     // Starting a calculator keeps this true, and below, so does each event.
-    invariant 0 <= next_site <= plan.sites.size and outcomes.size == plan.sites.size
-    invariant is_tracked(running, outcomes, next_site, events(), plan)
+    invariant 0 <= next_site <= plan.sites.size
+      and outcomes.size == missed_span.size == plan.sites.size
+    invariant is_tracked(running, outcomes, missed_span, next_site, events(), plan)
     invariant Children<Int>.add.calls.size == next_site == ended_count(events()) + running.size
 
     // A time limit counts from the start, so a site loses nothing by waiting for its turn.
@@ -118,8 +127,9 @@ pub fn run(plan: Plan) -> List<Outcome> {
 
     var round = begin_round(edit calculators, is_busy)
     while calculators.next() is some(event) {
-      invariant 0 <= next_site <= plan.sites.size and outcomes.size == plan.sites.size
-      invariant is_tracked(running, outcomes, next_site, events(), plan)
+      invariant 0 <= next_site <= plan.sites.size
+        and outcomes.size == missed_span.size == plan.sites.size
+      invariant is_tracked(running, outcomes, missed_span, next_site, events(), plan)
       invariant Children<Int>.add.calls.size == next_site == ended_count(events()) + running.size
 
       began = Clock.monotonic()
@@ -159,6 +169,7 @@ pub fn run(plan: Plan) -> List<Outcome> {
 spec fn is_tracked(
   running: Map<Int, Answer>,
   outcomes: [Outcome],
+  missed_span: [Bool],
   next_site: Int,
   events: [Event<Int>?],
   plan: Plan,
@@ -169,7 +180,10 @@ spec fn is_tracked(
         and answer.is_for(plan.span, plan.max_windows)
         and answer.output == output_of(index, events)
     } else if 0 <= index < next_site {
-      index < outcomes.size and is_own_outcome(outcomes[index], index, events, plan)
+      index < outcomes.size == missed_span.size
+        and is_own_outcome(outcomes[index], index, events, plan)
+        and missed_span[index]
+          == is_all_outside(outcomes[index], output_of(index, events), plan.span)
     } else {
       output_of(index, events).is_empty()
     }
@@ -250,6 +264,8 @@ fn log_failure(site: Site, answer: Answer, ending: exec.RunResult) {
 }
 
 fn log_missed_spans(all_sites: [Site], missed_span: [Bool]) {
+  require all_sites.size == missed_span.size
+
   for index, site in all_sites {
     if missed_span[index] {
       logging.warn("every window is outside the span", [("site", "{site.name}")])
