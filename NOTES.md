@@ -52,8 +52,8 @@
 - A calculator's time limit counts from its own start, and a failed one isn't run again.
 - A calculator gets back the time that the sweep spends on others while it may be waiting, which is
   while it has 4,096 bytes or more in a pipe to be read, or has input still to be written. So one
-  that hangs without reading a large elements file is killed later beside floods, and one that's
-  just slow, and prints little, is killed at its limit.
+  that leaves a large elements file unread has longer beside floods. Otherwise one that's just slow,
+  and prints little, is killed at its limit.
 - If the system is short of files, processes or memory to start a calculator, its site waits until
   another calculator ends, so fewer than `--jobs` may run. It's unknown if none is running.
 - A calculator is believed if its helpers end within 2 s after it. Only its own exit code is seen, so
