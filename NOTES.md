@@ -1,12 +1,5 @@
 # Notes
 
-## Open questions
-1. May a calculator's helpers have more than 2 s after it exits? Those 2 s go by the clock, and can't
-   be extended once it has started. So beside floods, a helper that still has tens of megabytes to
-   print can run out of time, and its site is then logged and unknown. That's short of rule 17. A
-   longer time would mend most of it, but would believe calculators that are unknown today, so the
-   2 s are kept. A calculator that waits for its helpers isn't affected.
-
 ## Rules that must always hold
 1. A site's merged windows are sorted and disjoint, and two that touch are joined.
 2. Merging neither loses nor invents a second of visibility inside the span, and keeps none outside.
@@ -30,8 +23,8 @@
     `undecided`, and it gets no `short` row.
 16. A warning never changes the report, the table or the exit code, and is logged exactly when its
     rule in README.md says.
-17. A calculator that floods harms other sites no more than one that only uses the CPU (but see the
-    open question).
+17. A calculator that floods harms other sites no more than one that only uses the CPU. A helper's 2 s
+    are an exception (see the limits below).
 
 ## Other rules
 - The constellation has a gap when *no* site has a satellite in view, or for `check`, a contact.
@@ -100,5 +93,8 @@
 - Apart from the time that's given back, a time limit goes by the clock. If the sweep is suspended,
   or its log is piped to a pager that isn't reading, a healthy calculator with much to print has to
   wait, and can be killed at its limit. Its site is then unknown.
+- A calculator's helpers have 2 s by the clock after it exits, and get no time back. So beside
+  floods, one that still has tens of megabytes to print can run out of time, and its site is then
+  logged and unknown. A calculator that waits for its helpers isn't affected.
 - The sweep needn't withstand a hostile calculator, which runs with the operator's rights. One that
   sends SIGKILL to its parent is unknown, but the processes that it started outlive the sweep.
