@@ -1,13 +1,9 @@
 import ./coverage { Outcome }
+import ./samples { known }
 import ./verdicts { Limit, Requirement, Share }
-import ./windows { Window }
 
 const day = Span { start: 0, end: 86_400 }
 const widest = Span { start: -62_167_219_200, end: 253_402_300_799 }
-
-fn known(pairs: [(Int, Int)]) -> Outcome {
-  :known(pairs.map(((start, end)) => Window { start, end }))
-}
 
 // Returns sites that are named by their positions.
 fn numbered(count: Size) -> List<Site> {

@@ -1,10 +1,6 @@
+import ./samples { known, windows_of }
+
 const span = Span { start: 10, end: 30 }
-
-fn windows_of(pairs: [(Int, Int)]) -> List<Window> {
-  pairs.map(((start, end)) => Window { start, end })
-}
-
-fn known(pairs: [(Int, Int)]) -> Outcome { :known(windows_of(pairs)) }
 
 test "a site that sees nothing has one gap, and an unknown site has none" {
   blind = of_site(known([]), span)

@@ -1,11 +1,9 @@
+import ./samples { known }
+
 const span = Span { start: 0, end: 3600 }
 
 fn site(name: sites.Name) -> Site {
   Site { name, latitude: 0.0, longitude: 0.0, min_elevation: 0.0 }
-}
-
-fn known(pairs: [(Int, Int)]) -> Outcome {
-  :known(pairs.map(((start, end)) => Window { start, end }))
 }
 
 test "each section has the gaps, their lengths and the longest" {

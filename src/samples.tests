@@ -1,5 +1,13 @@
 // Inputs that several modules' tests share.
+import ./coverage { Outcome }
 import ./orbits { Orbit }
+import ./windows { Window }
+
+pub fn windows_of(pairs: [(Int, Int)]) -> List<Window> {
+  pairs.map(((start, end)) => Window { start, end })
+}
+
+pub fn known(pairs: [(Int, Int)]) -> Outcome { :known(windows_of(pairs)) }
 
 pub const elements_header =
   "name,epoch,semi_major_axis_km,eccentricity,inclination,raan,arg_of_perigee,mean_anomaly\n"

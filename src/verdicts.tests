@@ -1,8 +1,6 @@
-const span = Span { start: 10, end: 30 }
+import ./samples { known }
 
-fn known(pairs: [(Int, Int)]) -> Outcome {
-  :known(pairs.map(((start, end)) => Window { start, end }))
-}
+const span = Span { start: 10, end: 30 }
 
 fn judge_alike(
   outcomes: [Outcome],

@@ -1,8 +1,6 @@
-const span = Span { start: 10, end: 30 }
+import ./samples { windows_of }
 
-fn windows_of(pairs: [(Int, Int)]) -> List<Window> {
-  pairs.map(((start, end)) => Window { start, end })
-}
+const span = Span { start: 10, end: 30 }
 
 test "windows are sorted, and those that overlap or touch are joined" {
   expect merge(windows_of([(20, 22), (12, 15), (15, 17), (13, 14), (21, 25)]), span)
