@@ -2,16 +2,48 @@
 import exec { Script, ScriptStep }
 import time
 import server/scenarios { CommandResult, run_command, write_file }
-import ./samples { elements_file, elements_header }
+import ./samples {
+  arctic, arctic_with, arctic_with_limits, elements_header, first_minute, five_minutes,
+  forty_minutes, four_satellites, fresh, one_satellite, polar_orbits, sites_header, svalbard,
+  thirty_minutes, three_sites,
+}
 
 with scenarios
 
+// Runs a scene on a machine whose files `sites` and `elements` have these texts.
+fn with_files(sites_text: Str, elements: Str, scene: fn()) {
+  files: [(Str, [u8])] = [("sites", sites_text.bytes), ("elements", elements.bytes)]
+  scenarios.run(main, autostart: false, files: files, other_programs: _ => main(), scene)
+}
+
 const at_the_pole = "visibility --site=pole --latitude=90 --longitude=0 --min-elevation=10"
+
+// A sweep whose calculators do what `script` says.
+const scripted = "run sites elements {first_minute} --calculator calc"
+
+// Says what a site's calculator does once it has read the elements.
+fn script(site: Str, steps: List<ScriptStep>, code: Int = 0) {
+  all_steps = [ScriptStep.read_to_end] + steps
+  Exec.register("calc", Script { steps: all_steps, code }, ["--site={site}"])
+}
+
+// Returns the first line of each section of a report.
+fn summaries(result: CommandResult) -> List<Text> {
+  result.stdout.lines().filter_map(line => {
+    if line.starts_with("Site") or line.starts_with("Constellation") { copy line } else { none }
+  })
+}
+
+// Expects a command to be refused before any calculator starts, and returns its message.
+fn refusal(arguments: Str) -> Text {
+  result = run_command(arguments)
+  expect result.exit_code == 2 and result.stdout == "" and Exec.calls.is_empty()
+  result.stderr
+}
 
 test "the calculator prints each pass, clipped to the span" {
   scenarios.run(main, autostart: false, () => {
-    polar = elements_file("7000,0,90,0,0,90")  // It's overhead at the start.
-    expect run_command("{at_the_pole} --start=946728000 --end=946734000", input: polar)
+    expect run_command("{at_the_pole} --start=946728000 --end=946734000", input: one_satellite)
       == CommandResult { stdout: "946728000 946728269\n946733568 946734000\n" }
   })
 }
@@ -25,32 +57,8 @@ test "the calculator fails if it has no satellites or no span" {
   })
 }
 
-const sites_header = "name,latitude,longitude,min_elevation\n"
-const first_minute = "run sites elements --start 1970-01-01T00:00:00Z --end 1970-01-01T00:01:00Z"
-const scripted = "{first_minute} --calculator calc"
-
-// Runs a scene on a machine that has the sites a, b and c, and one satellite.
-fn with_three_sites(scene: fn()) {
-  sites_text = "{sites_header}a,90,0,10\nb,-33.9,-70.5,5\nc,0,0,0\n"
-  polar = elements_file("7000,0,90,0,0,90")
-  files: [(Str, [u8])] = [("sites", sites_text.bytes), ("elements", polar.bytes)]
-  scenarios.run(main, autostart: false, files: files, other_programs: _ => main(), scene)
-}
-
-// Says what a site's calculator does once it has read the elements.
-fn script(site: Str, steps: List<ScriptStep>, code: Int = 0) {
-  all_steps = [ScriptStep.read_to_end] + steps
-  Exec.register("calc", Script { steps: all_steps, code }, ["--site={site}"])
-}
-
-fn summaries(result: CommandResult) -> List<Text> {
-  result.stdout.lines().filter_map(line => {
-    if line.starts_with("Site") or line.starts_with("Constellation") { copy line } else { none }
-  })
-}
-
 test "a sweep runs the built-in calculator for each site" {
-  with_three_sites(() => {
+  with_files(three_sites, one_satellite, () => {
     result =
       run_command("run sites elements --start 2000-01-01T12:00:00Z --end 2000-01-01T12:10:00Z")
     expect result.exit_code == 0 and result.stderr == ""
@@ -64,7 +72,7 @@ test "a sweep runs the built-in calculator for each site" {
 }
 
 test "a calculator is given its site, the span and the elements in any format" {
-  with_three_sites(() => {
+  with_files(three_sites, one_satellite, () => {
     write_file("elements", "not CSV")
     for site in ["a", "b", "c"] { script(site, []) }
     expect run_command(scripted).exit_code == 0
@@ -75,7 +83,7 @@ test "a calculator is given its site, the span and the elements in any format" {
 }
 
 test "calculators that print at the same time keep their own windows" {
-  with_three_sites(() => {
+  with_files(three_sites, one_satellite, () => {
     script("a", [:stdout("0 1"), :sleep(3s), :stdout("0\n")])
     script("b", [:sleep(1s), :stdout("10 "), :sleep(1s), :stdout("30\n")])
     script("c", [:stdout("55 99\n"), :stderr("a note\n")])
@@ -91,7 +99,7 @@ test "calculators that print at the same time keep their own windows" {
 }
 
 test "--jobs calculators run at once, and waiting doesn't use up a time limit" {
-  with_three_sites(() => {
+  with_files(three_sites, one_satellite, () => {
     (jobs, rounds) = each((1, 3), (2, 2), (3, 1), (99, 1))
     for site in ["a", "b", "c"] { script(site, [:sleep(10s)]) }
     began = Clock.monotonic()
@@ -101,7 +109,7 @@ test "--jobs calculators run at once, and waiting doesn't use up a time limit" {
 }
 
 test "sites whose calculators hang or crash are logged and marked unknown" {
-  with_three_sites(() => {
+  with_files(three_sites, one_satellite, () => {
     script("a", [:stdout("0 60\n"), :sleep(1h)])
     script("b", [:stdout("0 60\n"), :stderr("out of memory\n")], code: 3)
     script("c", [:stdout("0 20\n")])
@@ -122,7 +130,7 @@ test "sites whose calculators hang or crash are logged and marked unknown" {
 }
 
 test "a calculator that prints nonsense is stopped at once" {
-  with_three_sites(() => {
+  with_files(three_sites, one_satellite, () => {
     script("a", [:stdout("hello\n"), :sleep(1h)])
     for site in ["b", "c"] { script(site, []) }
     began = Clock.monotonic()
@@ -133,7 +141,7 @@ test "a calculator that prints nonsense is stopped at once" {
 }
 
 test "a calculator that prints too many windows is stopped at once, and costs only its site" {
-  with_three_sites(() => {
+  with_files(three_sites, one_satellite, () => {
     script("a", [:stdout("0 1\n2 3\n4 5\n6 7\n8 9\n"), :sleep(1h)])
     for site in ["b", "c"] { script(site, [:stdout("0 1\n2 3\n")]) }
     began = Clock.monotonic()
@@ -150,7 +158,7 @@ test "a calculator that prints too many windows is stopped at once, and costs on
 }
 
 test "a calculator that can't be started leaves no gaps" {
-  with_three_sites(() => {
+  with_files(three_sites, one_satellite, () => {
     Exec.only_scripts = true
     if each(true, false) { Exec.register("calc", Script { runnable: false }) }
     result = run_command(scripted)
@@ -160,7 +168,7 @@ test "a calculator that can't be started leaves no gaps" {
 }
 
 test "a start that's refused while nothing else runs costs only its site" {
-  with_three_sites(() => {
+  with_files(three_sites, one_satellite, () => {
     for site in ["a", "b", "c"] { script(site, [:stdout("0 20\n")]) }
     Exec.spawn.answer_next(:failed(each(:too_many, :busy, :full)))
     result = run_command("{scripted} --jobs 3")
@@ -230,7 +238,7 @@ test "a whole sweep agrees with a second-by-second model" (
   c: Behavior,
   jobs: UpToThree,
 ) {
-  with_three_sites(() => {
+  with_files(three_sites, one_satellite, () => {
     all = [a, b, c]
     for at, site in ["a", "b", "c"] { all[at].register(site) }
     result = run_command("{scripted} --jobs {jobs}")
@@ -244,7 +252,7 @@ test "a whole sweep agrees with a second-by-second model" (
 }
 
 test "whatever fails, a site is either right or unknown, and no gap is made up" {
-  with_three_sites(() => {
+  with_files(three_sites, one_satellite, () => {
     all = [(0, 10), (10, 30), (50, 60)].map(pair => Behavior {
       pairs: [pair],
       pause_at: 3,
@@ -271,59 +279,29 @@ test "whatever fails, a site is either right or unknown, and no gap is made up" 
   })
 }
 
-fn refusal(arguments: Str) -> Text {
-  result = run_command(arguments)
-  expect result.exit_code == 2 and result.stdout == "" and Exec.calls.is_empty()
-  result.stderr
-}
-
 test "bad options and files are refused before any calculator starts" {
-  with_three_sites(() => {
+  with_files(three_sites, one_satellite, () => {
     until = "run sites elements --start 1970-01-01T00:00:00Z --end"
     since = "run sites elements --end 1970-01-01T00:01:00Z --start"
     expect refusal("{until} 1970-01-01T00:00:00Z").contains("after --start")
     expect refusal("{until} 1970-01-01T00:00:09.5Z").contains("whole second")
     expect refusal("{since} 0000-01-01T00:00:00+01:00").contains("years 0 to 9999")
     expect refusal("{until} 9999-12-31T23:59:60Z").contains("years 0 to 9999")
-    expect refusal("{first_minute} --jobs 0").contains("at least 1")
-    expect refusal("{first_minute} --max-windows 0").contains("at least 1")
-    expect refusal("{first_minute} --timeout 0s").contains("more than 0s")
-    expect refusal(first_minute.replace("elements", "lost")).contains("no such file")
+    expect refusal("run sites elements {first_minute} --jobs 0").contains("at least 1")
+    expect refusal("run sites elements {first_minute} --max-windows 0").contains("at least 1")
+    expect refusal("run sites elements {first_minute} --timeout 0s").contains("more than 0s")
+    expect refusal("run sites lost {first_minute}").contains("no such file")
     write_file("elements", elements_header)
-    expect refusal(first_minute) == "sweep: the elements: it has no satellites\n"
+    expect refusal("run sites elements {first_minute}")
+      == "sweep: the elements: it has no satellites\n"
     write_file("sites", sites_header)
-    expect refusal(first_minute) == "sweep: the sites: it has no sites\n"
+    expect refusal("run sites elements {first_minute}") == "sweep: the sites: it has no sites\n"
   })
 }
 
-const fresh = "2027-01-07T00:00:00Z"
-
-// Returns the elements of four satellites, with these epochs.
-fn polar_orbits(epochs: [Str]) -> Text {
-  var elements = copy elements_header
-  for at, angles in ["0,0,0", "0,0,180", "90,0,90", "90,0,270"] {
-    elements.add("polar,{epochs[at]},7178,0.001,98.6,{angles}\n")
-  }
-
-  elements
-}
-
-// Runs a scene on a machine that has these sites, and four satellites.
-fn with_polar_orbits(sites_text: Str, scene: fn()) {
-  elements = polar_orbits([fresh, fresh, fresh, fresh])
-  files: [(Str, [u8])] = [("sites", sites_text.bytes), ("elements", elements.bytes)]
-  scenarios.run(main, autostart: false, files: files, other_programs: _ => main(), scene)
-}
-
-const svalbard = "Svalbard,78.23,15.39,5"
-const fairbanks = "Fairbanks,64.86,-147.85,10"
-const arctic = "{sites_header}{svalbard}\n{fairbanks}\n"
-const check_until = "check sites elements --start 2027-01-07T03:00:00Z --end 2027-01-07T03"
-const run_until = check_until.replace("check", "run")
-
 test "a check passes if no gap is longer than the limit" {
-  with_polar_orbits(arctic, () => {
-    result = run_command("{check_until}:40:00Z --max-gap 1085s")
+  with_files(arctic, four_satellites, () => {
+    result = run_command("check sites elements {forty_minutes} --max-gap 1085s")
     expect result.exit_code == 0 and result.stderr == ""
     expect result.stdout == """
       Span: 2027-01-07T03:00:00Z to 2027-01-07T03:40:00Z  2,400 s
@@ -339,8 +317,8 @@ test "a check passes if no gap is longer than the limit" {
 }
 
 test "the constellation can meet its limit while a site is unknown" {
-  with_polar_orbits(arctic, () => {
-    result = run_command("{check_until}:30:00Z --max-gap 1085s --max-windows 1")
+  with_files(arctic, four_satellites, () => {
+    result = run_command("check sites elements {thirty_minutes} --max-gap 1085s --max-windows 1")
     expect result.exit_code == 1 and result.stderr.contains("Svalbard")
     expect result.stdout == """
       Span: 2027-01-07T03:00:00Z to 2027-01-07T03:30:00Z  1,800 s
@@ -357,8 +335,8 @@ test "the constellation can meet its limit while a site is unknown" {
 }
 
 test "a failure outranks an unknown site in the exit code" {
-  with_polar_orbits(arctic, () => {
-    result = run_command("{check_until}:30:00Z --max-gap 10m --max-windows 1")
+  with_files(arctic, four_satellites, () => {
+    result = run_command("check sites elements {thirty_minutes} --max-gap 10m --max-windows 1")
     expect result.exit_code == 4 and result.stderr.contains("Svalbard")
     expect result.stdout == """
       Span: 2027-01-07T03:00:00Z to 2027-01-07T03:30:00Z  1,800 s
@@ -376,30 +354,30 @@ test "a failure outranks an unknown site in the exit code" {
   })
 }
 
-const check_minute = first_minute.replace("run", "check")
-
 test "an unknown site sets the exit code even if its limit is as long as the span" {
-  with_three_sites(() => {
+  with_files(three_sites, one_satellite, () => {
     for site in ["a", "b", "c"] {
       script(site, [], code: if site == "b" { 9 } else { 0 })
     }
 
-    result = run_command("{check_minute} --calculator calc --max-gap 1m")
+    result = run_command("check sites elements {first_minute} --calculator calc --max-gap 1m")
     expect result.exit_code == 1 and result.stdout.ends_with("meets 3, fails 0, undecided 0\n")
   })
 }
 
 test "a check refuses bad times and files before any calculator starts" {
-  with_three_sites(() => {
-    expect refusal(check_minute).contains("--max-gap")
+  with_files(three_sites, one_satellite, () => {
+    expect refusal("check sites elements {first_minute}").contains("--max-gap")
     for bad in ["-1s", "1.5s", "1ms", "60", "soon", ""] {
-      expect refusal("{check_minute} --max-gap={bad}").contains("--max-gap")
-      expect refusal("{check_minute} --max-gap 1m --min-contact={bad}").contains("--min-contact")
+      expect refusal("check sites elements {first_minute} --max-gap={bad}").contains("--max-gap")
+      expect refusal("check sites elements {first_minute} --max-gap 1m --min-contact={bad}")
+        .contains("--min-contact")
     }
 
-    expect refusal("{first_minute} --max-gap 1m").contains("unknown option")
-    valid = "{check_minute} --max-gap 1m"
-    expect refusal(valid.replace("00:01:00Z", "00:00:00Z")).contains("after --start")
+    expect refusal("run sites elements {first_minute} --max-gap 1m").contains("unknown option")
+    no_time = "--start 1970-01-01T00:00:00Z --end 1970-01-01T00:00:00Z"
+    expect refusal("check sites elements {no_time} --max-gap 1m").contains("after --start")
+    valid = "check sites elements {first_minute} --max-gap 1m"
     write_file("elements", elements_header)
     expect refusal(valid) == "sweep: the elements: it has no satellites\n"
     write_file("sites", sites_header)
@@ -407,17 +385,9 @@ test "a check refuses bad times and files before any calculator starts" {
   })
 }
 
-// Returns the two arctic sites, with more columns.
-fn arctic_with(headings: Str, first: Str, second: Str) -> Text {
-  "{sites_header.trim()},{headings}\n{svalbard},{first}\n{fairbanks},{second}\n"
-}
-
-// Returns the two arctic sites, with these cells for their own limits.
-fn arctic_with_limits(first: Str, second: Str) -> Text { arctic_with("max_gap_s", first, second) }
-
 test "a site may have its own limit, and a pass that's too short ends no gap" {
-  with_polar_orbits(arctic_with_limits("919", ""), () => {
-    result = run_command("{check_until}:40:00Z --max-gap 12m --min-contact 385s")
+  with_files(arctic_with_limits("919", ""), four_satellites, () => {
+    result = run_command("check sites elements {forty_minutes} --max-gap 12m --min-contact 385s")
     expect result.exit_code == 4 and result.stderr == ""
     expect result.stdout == """
       Span: 2027-01-07T03:00:00Z to 2027-01-07T03:40:00Z  2,400 s
@@ -435,8 +405,8 @@ test "a site may have its own limit, and a pass that's too short ends no gap" {
 }
 
 test "a pass that's one second too short is dropped, but not one at an end of the span" {
-  with_polar_orbits(arctic_with_limits("", "3600"), () => {
-    result = run_command("{check_until}:40:00Z --max-gap 30m --min-contact 386s")
+  with_files(arctic_with_limits("", "3600"), four_satellites, () => {
+    result = run_command("check sites elements {forty_minutes} --max-gap 30m --min-contact 386s")
     expect result.exit_code == 4 and result.stderr == ""
     expect result.stdout == """
       Span: 2027-01-07T03:00:00Z to 2027-01-07T03:40:00Z  2,400 s
@@ -454,8 +424,8 @@ test "a pass that's one second too short is dropped, but not one at an end of th
 }
 
 test "a limit may be 0, or as long as the span" {
-  with_polar_orbits(arctic_with_limits("", "300"), () => {
-    result = run_command("{check_until}:05:00Z --max-gap 0s")
+  with_files(arctic_with_limits("", "300"), four_satellites, () => {
+    result = run_command("check sites elements {five_minutes} --max-gap 0s")
     expect result.exit_code == 0 and result.stderr == ""
     expect result.stdout == """
       Span: 2027-01-07T03:00:00Z to 2027-01-07T03:05:00Z  300 s
@@ -471,16 +441,17 @@ test "a limit may be 0, or as long as the span" {
 }
 
 test "check refuses a site's bad limit, and run ignores it" {
-  with_polar_orbits(arctic_with_limits("600", "-1"), () => {
-    expect refusal("{check_until}:40:00Z --max-gap 10m").contains("max_gap_s")
-    expect run_command("{run_until}:40:00Z").exit_code == 0
+  with_files(arctic_with_limits("600", "-1"), four_satellites, () => {
+    expect refusal("check sites elements {forty_minutes} --max-gap 10m").contains("max_gap_s")
+    expect run_command("run sites elements {forty_minutes}").exit_code == 0
   })
 }
 
 test "the table quotes names, and leaves empty what nobody knows" {
   quoted = arctic_with_limits("", "1085").replace("Fairbanks", `"Fairbanks, ""North"""`)
-  with_polar_orbits("{quoted}Singapore,1.35,103.82,60,\n", () => {
-    result = run_command("{check_until}:30:00Z --max-gap 10m --max-windows 1 --csv")
+  with_files("{quoted}Singapore,1.35,103.82,60,\n", four_satellites, () => {
+    result =
+      run_command("check sites elements {thirty_minutes} --max-gap 10m --max-windows 1 --csv")
     expect result.exit_code == 4 and result.stderr.contains("Svalbard")
     expect result.stdout == """
       kind,name,verdict,limit_s,covered_s,gap_s,unknown_s,gaps,over,longest_gap_s
@@ -494,11 +465,11 @@ test "the table quotes names, and leaves empty what nobody knows" {
 }
 
 test "the table has 0 for no gaps, even while another site is unknown" {
-  with_three_sites(() => {
+  with_files(three_sites, one_satellite, () => {
     script("a", [:stdout("0 60\n")])
     script("b", [], code: 9)
     script("c", [:stdout("5 10\n16 50\n")])
-    result = run_command("{check_minute} --calculator calc --max-gap 5s --csv")
+    result = run_command("check sites elements {first_minute} --calculator calc --max-gap 5s --csv")
     expect result.exit_code == 4
       and result.stdout.lines()[1..] == [
         "site,a,meets,5,60,0,0,0,0,0",
@@ -510,8 +481,8 @@ test "the table has 0 for no gaps, even while another site is unknown" {
 }
 
 test "a site that's covered for less than the share fails, though no gap is too long" {
-  with_polar_orbits(arctic, () => {
-    result = run_command("{check_until}:40:00Z --max-gap 1200s --min-covered 30")
+  with_files(arctic, four_satellites, () => {
+    result = run_command("check sites elements {forty_minutes} --max-gap 1200s --min-covered 30")
     expect result.exit_code == 4 and result.stderr == ""
     expect result.stdout == """
       Span: 2027-01-07T03:00:00Z to 2027-01-07T03:40:00Z  2,400 s
@@ -528,8 +499,8 @@ test "a site that's covered for less than the share fails, though no gap is too 
 }
 
 test "the share that's shown for a site is enough" {
-  with_polar_orbits(arctic, () => {
-    result = run_command("{check_until}:40:00Z --max-gap 1200s --min-covered 23.66")
+  with_files(arctic, four_satellites, () => {
+    result = run_command("check sites elements {forty_minutes} --max-gap 1200s --min-covered 23.66")
     expect result.exit_code == 0 and result.stderr == ""
     expect result.stdout == """
       Span: 2027-01-07T03:00:00Z to 2027-01-07T03:40:00Z  2,400 s
@@ -544,9 +515,9 @@ test "the share that's shown for a site is enough" {
   })
 }
 
-test "a hundredth more than that isn't" {
-  with_polar_orbits(arctic, () => {
-    result = run_command("{check_until}:40:00Z --max-gap 1200s --min-covered 23.67")
+test "a site fails a share that's a hundredth more than the one that's shown for it" {
+  with_files(arctic, four_satellites, () => {
+    result = run_command("check sites elements {forty_minutes} --max-gap 1200s --min-covered 23.67")
     expect result.exit_code == 4 and result.stderr == ""
     expect result.stdout == """
       Span: 2027-01-07T03:00:00Z to 2027-01-07T03:40:00Z  2,400 s
@@ -563,8 +534,10 @@ test "a hundredth more than that isn't" {
 }
 
 test "only contacts count toward the share, and its row follows the gaps" {
-  with_polar_orbits(arctic_with_limits("919", ""), () => {
-    result = run_command("{check_until}:40:00Z --max-gap 720s --min-contact 385s --min-covered 60")
+  with_files(arctic_with_limits("919", ""), four_satellites, () => {
+    result = run_command(
+      "check sites elements {forty_minutes} --max-gap 720s --min-contact 385s --min-covered 60"
+    )
     expect result.exit_code == 4 and result.stderr == ""
     expect result.stdout == """
       Span: 2027-01-07T03:00:00Z to 2027-01-07T03:40:00Z  2,400 s
@@ -585,8 +558,9 @@ test "only contacts count toward the share, and its row follows the gaps" {
 }
 
 test "the table has the verdict on the share, and counts only gaps as over" {
-  with_polar_orbits(arctic, () => {
-    result = run_command("{check_until}:40:00Z --max-gap 1200s --min-covered 40.5 --csv")
+  with_files(arctic, four_satellites, () => {
+    result =
+      run_command("check sites elements {forty_minutes} --max-gap 1200s --min-covered 40.5 --csv")
     expect result.exit_code == 4 and result.stderr == ""
     expect result.stdout == """
       kind,name,verdict,limit_s,covered_s,gap_s,unknown_s,gaps,over,longest_gap_s
@@ -599,8 +573,8 @@ test "the table has the verdict on the share, and counts only gaps as over" {
 }
 
 test "a share may be all of the span" {
-  with_polar_orbits(arctic, () => {
-    result = run_command("{check_until}:05:00Z --max-gap 300s --min-covered 100")
+  with_files(arctic, four_satellites, () => {
+    result = run_command("check sites elements {five_minutes} --max-gap 300s --min-covered 100")
     expect result.exit_code == 4 and result.stderr == ""
     expect result.stdout == """
       Span: 2027-01-07T03:00:00Z to 2027-01-07T03:05:00Z  300 s
@@ -617,8 +591,10 @@ test "a share may be all of the span" {
 }
 
 test "a share that an unknown site could make up is undecided, and exits with 1" {
-  with_polar_orbits(arctic, () => {
-    result = run_command("{check_until}:30:00Z --max-gap 30m --max-windows 1 --min-covered 18")
+  with_files(arctic, four_satellites, () => {
+    result = run_command(
+      "check sites elements {thirty_minutes} --max-gap 30m --max-windows 1 --min-covered 18"
+    )
     expect result.exit_code == 1 and result.stderr.contains("Svalbard")
     expect result.stdout == """
       Span: 2027-01-07T03:00:00Z to 2027-01-07T03:30:00Z  1,800 s
@@ -634,8 +610,8 @@ test "a share that an unknown site could make up is undecided, and exits with 1"
 }
 
 test "a share goes by its value, and 0 is the same as none" {
-  with_polar_orbits(arctic, () => {
-    check = "{check_until}:40:00Z --max-gap 1000s"
+  with_files(arctic, four_satellites, () => {
+    check = "check sites elements {forty_minutes} --max-gap 1000s"
     expect run_command("{check} --min-covered 0") == run_command(check)
     for spelling in ["99.5", "99.50", "99.500", "+99.5", "9.95e1"] {
       expect run_command("{check} --min-covered {spelling}").stdout.contains(" of 99.50% by ")
@@ -644,33 +620,33 @@ test "a share goes by its value, and 0 is the same as none" {
 }
 
 test "check refuses a bad share before any calculator starts, and run takes none" {
-  with_polar_orbits(arctic, () => {
-    check = "{check_until}:40:00Z --max-gap 1200s"
+  with_files(arctic, four_satellites, () => {
+    check = "check sites elements {forty_minutes} --max-gap 1200s"
     for bad in ["100.01", "99.999", "-0.01", "0.001", "95%", "99,5", "most", "nan", "1e99", "."] {
       expect refusal("{check} --min-covered {bad}").contains("--min-covered")
     }
 
     expect refusal("{check} --min-covered=").contains("--min-covered")
-    expect refusal("{first_minute} --min-covered 0").contains("unknown option")
+    expect refusal("run sites elements {first_minute} --min-covered 0").contains("unknown option")
   })
 }
 
 test "check refuses a misspelled max_gap_s, and run ignores it" {
   (heading, limit, form) = each(("Max_Gap_S", "600", ""), ("max gap (min)", "10", " --csv"))
-  with_polar_orbits(arctic_with(heading, limit, ""), () => {
-    message = refusal("{check_until}:40:00Z --max-gap 20m{form}")
+  with_files(arctic_with(heading, limit, ""), four_satellites, () => {
+    message = refusal("check sites elements {forty_minutes} --max-gap 20m{form}")
     expect message.contains(heading) and message.contains("max_gap_s")
 
-    result = run_command("{run_until}:40:00Z")
+    result = run_command("run sites elements {forty_minutes}")
     expect result.exit_code == 0 and result.stderr == ""
     write_file("sites", arctic)
-    expect result == run_command("{run_until}:40:00Z")
+    expect result == run_command("run sites elements {forty_minutes}")
   })
 }
 
 test "beside max_gap_s, a heading that's like it is ignored" {
-  with_polar_orbits(arctic_with("max_gap_reason,max_gap_s", "contract,600", ","), () => {
-    result = run_command("{check_until}:40:00Z --max-gap 20m")
+  with_files(arctic_with("max_gap_reason,max_gap_s", "contract,600", ","), four_satellites, () => {
+    result = run_command("check sites elements {forty_minutes} --max-gap 20m")
     expect result.exit_code == 4 and result.stderr == ""
     expect result.stdout == """
       Span: 2027-01-07T03:00:00Z to 2027-01-07T03:40:00Z  2,400 s
@@ -688,16 +664,16 @@ test "beside max_gap_s, a heading that's like it is ignored" {
 }
 
 test "of two limits or shares, neither is dropped" {
-  with_polar_orbits(arctic, () => {
-    check = "{check_until}:40:00Z --max-gap 10m"
+  with_files(arctic, four_satellites, () => {
+    check = "check sites elements {forty_minutes} --max-gap 10m"
     expect refusal("{check} --max-gap 20m").contains("--max-gap")
     expect refusal("{check} --min-covered 99 --min-covered 1").contains("--min-covered")
-    expect refusal("{run_until}:40:00Z --jobs 2 --jobs 2").contains("--jobs")
+    expect refusal("run sites elements {forty_minutes} --jobs 2 --jobs 2").contains("--jobs")
   })
 }
 
 test "every command refuses each of its options twice, even with the same value" {
-  with_three_sites(() => {
+  with_files(three_sites, one_satellite, () => {
     limits = "--timeout=5s --jobs=2 --calculator=calc --max-windows=9"
     shared = "--start=1970-01-01T00:00:00Z --end=1970-01-01T00:01:00Z {limits}"
     command = each(
@@ -715,9 +691,9 @@ test "every command refuses each of its options twice, even with the same value"
 }
 
 test "a file that's named like an option isn't a repeat of it" {
-  with_polar_orbits(arctic, () => {
+  with_files(arctic, four_satellites, () => {
     write_file("--csv", arctic)
-    options = "{check_until.replace(" sites elements", "")}:40:00Z --max-gap 20m --csv"
+    options = "check {forty_minutes} --max-gap 20m --csv"
     result = run_command("{options} -- --csv elements")
     expect result.exit_code == 0 and result == run_command("{options} sites elements")
   })
@@ -726,8 +702,11 @@ test "a file that's named like an option isn't a repeat of it" {
 fn outside_warning(site: Str) -> Text { "warn: every window is outside the span site=\"{site}\"\n" }
 
 test "a calculator with the wrong units is logged, and the answer stays the same" {
-  with_three_sites(() => {
-    command = each("{run_until}:40:00Z", "{check_until}:40:00Z --max-gap 20m --min-contact 1m")
+  with_files(three_sites, one_satellite, () => {
+    command = each(
+      "run sites elements {forty_minutes}",
+      "check sites elements {forty_minutes} --max-gap 20m --min-contact 1m",
+    )
     script("c", [:stdout("1799291000 1799291001\n")])  // This is too short for a contact.
     for site in ["a", "b"] { script(site, []) }
     quiet = run_command("{command} --calculator calc")
@@ -756,7 +735,7 @@ test "a site is logged just if it's known and saw something, but nothing in the 
   fate: Fate,
   pause_at: u8,
 ) {
-  with_three_sites(() => {
+  with_files(three_sites, one_satellite, () => {
     // The three sites print the first one, two and three of the windows.
     var expected = List<Text>()
     for at, site in ["a", "b", "c"] {
@@ -767,7 +746,10 @@ test "a site is logged just if it's known and saw something, but nothing in the 
       if behavior.misses_span() { expected.push(outside_warning(site)) }
     }
 
-    for command in [scripted, "{check_minute} --calculator calc --max-gap 1m --min-contact 1m"] {
+    for command in [
+      scripted,
+      "check sites elements {first_minute} --calculator calc --max-gap 1m --min-contact 1m",
+    ] {
       result = run_command(command)
       warnings = result.stderr.lines().filter(line => not line.contains("marked unknown"))
       expect warnings.map(line => "{line}\n") == expected
@@ -781,10 +763,10 @@ fn epoch_warning(count: Int, farthest: Str) -> Text {
 }
 
 test "epochs with a mistyped year are logged once, and still used" {
-  with_polar_orbits(arctic, () => {
+  with_files(arctic, four_satellites, () => {
     stale = "2026-01-07T00:00:00Z"
     write_file("elements", polar_orbits([stale, stale, stale, stale]))
-    result = run_command("{run_until}:40:00Z")
+    result = run_command("run sites elements {forty_minutes}")
     expect result.exit_code == 0 and result.stderr == epoch_warning(4, stale)
     expect result.stdout == """
       Span: 2027-01-07T03:00:00Z to 2027-01-07T03:40:00Z  2,400 s
@@ -810,15 +792,15 @@ test "epochs with a mistyped year are logged once, and still used" {
 
     // An operator's own calculator may read the file in another way.
     for site in ["Svalbard", "Fairbanks"] { script(site, []) }
-    expect run_command("{run_until}:40:00Z --calculator calc").stderr == ""
+    expect run_command("run sites elements {forty_minutes} --calculator calc").stderr == ""
   })
 }
 
 test "check logs an epoch that's 30 days and a second after the span" {
-  with_polar_orbits(arctic, () => {
+  with_files(arctic, four_satellites, () => {
     late = "2027-02-06T03:40:01Z"
     write_file("elements", polar_orbits([fresh, fresh, late, fresh]))
-    result = run_command("{check_until}:40:00Z --max-gap 20m")
+    result = run_command("check sites elements {forty_minutes} --max-gap 20m")
     expect result.exit_code == 0 and result.stderr == epoch_warning(1, late)
     expect result.stdout == """
       Span: 2027-01-07T03:00:00Z to 2027-01-07T03:40:00Z  2,400 s
@@ -853,12 +835,17 @@ test "the far epochs are counted, and the first of the farthest is named" (
   d: Epoch,
   is_check: Bool,
 ) {
-  with_polar_orbits("{sites_header}{svalbard}\n", () => {
+  with_files("{sites_header}{svalbard}\n", four_satellites, () => {
     all = [a, b, c, d]
     write_file("elements", polar_orbits(all.map(epoch => epoch.text)))
     far = all.filter(epoch => epoch.rank > 0).sorted_by(epoch => -epoch.rank)
     expected = if far.first() is some(first) { epoch_warning(far.size, first.text) } else { "" }
-    command = if is_check { "{check_until}:40:00Z --max-gap 1h" } else { "{run_until}:40:00Z" }
+    command = if is_check {
+      "check sites elements {forty_minutes} --max-gap 1h"
+    } else {
+      "run sites elements {forty_minutes}"
+    }
+
     result = run_command(command)
     expect result.exit_code == 0 and result.stderr == expected
   })

@@ -22,6 +22,46 @@ pub fn elements_file(elements: Str) -> Text {
 
 pub fn orbit_of(elements: Str) -> Orbit { orbits.parse(elements_file(elements))[0] }
 
+// It's over the north pole at `noon`.
+pub const one_satellite = elements_file("7000,0,90,0,0,90")
+
+// Returns a file with four satellites, which have these epochs.
+pub fn polar_orbits(epochs: [Str]) -> Text {
+  var elements = copy elements_header
+  for at, angles in ["0,0,0", "0,0,180", "90,0,90", "90,0,270"] {
+    elements.add("polar,{epochs[at]},7178,0.001,98.6,{angles}\n")
+  }
+
+  elements
+}
+
+// The orbits and sites of examples/, and spans that start three hours after their epoch.
+pub const fresh = "2027-01-07T00:00:00Z"
+pub const four_satellites = polar_orbits([fresh, fresh, fresh, fresh])
+
+pub const sites_header = "name,latitude,longitude,min_elevation\n"
+pub const svalbard = "Svalbard,78.23,15.39,5"
+const fairbanks = "Fairbanks,64.86,-147.85,10"
+pub const arctic = "{sites_header}{svalbard}\n{fairbanks}\n"
+
+pub const five_minutes = "--start 2027-01-07T03:00:00Z --end 2027-01-07T03:05:00Z"
+pub const thirty_minutes = "--start 2027-01-07T03:00:00Z --end 2027-01-07T03:30:00Z"
+pub const forty_minutes = "--start 2027-01-07T03:00:00Z --end 2027-01-07T03:40:00Z"
+
+// Returns the two arctic sites, with more columns.
+pub fn arctic_with(headings: Str, first: Str, second: Str) -> Text {
+  "{sites_header.trim()},{headings}\n{svalbard},{first}\n{fairbanks},{second}\n"
+}
+
+// Returns the two arctic sites, with these cells for their own limits.
+pub fn arctic_with_limits(first: Str, second: Str) -> Text {
+  arctic_with("max_gap_s", first, second)
+}
+
+// Sites and a span for scripted calculators, whose windows are then from 0 to 60.
+pub const three_sites = "{sites_header}a,90,0,10\nb,-33.9,-70.5,5\nc,0,0,0\n"
+pub const first_minute = "--start 1970-01-01T00:00:00Z --end 1970-01-01T00:01:00Z"
+
 // A position along some range, which has both of its ends.
 pub type Thousandths = Int where 0 <= it <= 1000
 
