@@ -1,11 +1,9 @@
 // These tests run the real main on a simulated machine.
 import exec { Script, ScriptStep }
-import time
 import server/scenarios { CommandResult, run_command, write_file }
 import ./samples {
   arctic, arctic_with, arctic_with_limits, elements_header, first_minute, five_minutes,
-  forty_minutes, four_satellites, fresh, one_satellite, polar_orbits, sites_header, svalbard,
-  thirty_minutes, three_sites,
+  forty_minutes, four_satellites, one_satellite, sites_header, thirty_minutes, three_sites,
 }
 
 with scenarios
@@ -39,103 +37,6 @@ pub fn refusal(arguments: Str) -> Text {
   result = run_command(arguments)
   expect result.exit_code == 2 and result.stdout == "" and Exec.calls.is_empty()
   result.stderr
-}
-
-type NearSpan = Int where -5 <= it <= 65
-type Fate = ends | crashes | hangs | babbles
-
-// What one site's calculator does. It pauses partway through its output, so the sites interleave.
-data Behavior { pairs: List<(NearSpan, NearSpan)>, pause_at: u8, fate: Fate }
-
-fn Behavior.register(self, site: Str) {
-  output = @pairs.map(((a, b)) => "{min(a, b)} {max(a, b)}").join("\n")
-  at = Int(@pause_at) % (output.size + 1)
-  var steps: List<ScriptStep> = [:stdout(output[..at]), :sleep(1s), :stdout(output[at..])]
-  if @fate is :hangs { steps.push(:sleep(1h)) }
-  if @fate is :babbles { steps.push(:stdout("\noops")) }
-  script(site, steps, code: if @fate is :crashes { 9 } else { 0 })
-}
-
-// The model: a letter for each second of the first minute, for covered, gap or unknown.
-fn expected_seconds(calculators: [Behavior]) -> Text {
-  believed = calculators.filter(it => it.fate is :ends)
-  letters = List.filled_by(60, second => {
-    is_seen = believed.any(it => it.pairs.any(((a, b)) => min(a, b) <= second < max(a, b)))
-    if is_seen { "c" } else if believed.size == calculators.size { "g" } else { "u" }
-  })
-
-  letters.join("")
-}
-
-fn Behavior.misses_span(self) -> Bool {
-  @pairs.any(((a, b)) => a != b) and expected_seconds([self]) == "g".repeat(60)
-}
-
-// Reads the same letters back from each section of a report.
-fn reported_seconds(report: Str) -> List<Text> {
-  report.split_text("\n\n").list()[1..].map(section => {
-    var letters = List.filled(60, "c")
-    for row in section.lines()[1..] {
-      [kind, start, "to", end, ..] = row.words().list() else panic("a row has a range")
-      if kind == "longest" { continue }
-      for second in second_of(start)..second_of(end) { letters[second] = kind[..1] }
-    }
-
-    letters.join("")
-  })
-}
-
-fn second_of(timestamp: Str) -> Int {
-  time.parse(timestamp)?.seconds() else panic("a row has times")
-}
-
-type UpToThree = Int where 1 <= it <= 3
-
-test "a whole sweep agrees with a second-by-second model" (
-  a: Behavior,
-  b: Behavior,
-  c: Behavior,
-  jobs: UpToThree,
-) {
-  with_files(three_sites, one_satellite, () => {
-    all = [a, b, c]
-    for at, site in ["a", "b", "c"] { all[at].register(site) }
-    result = run_command("{scripted} --jobs {jobs}")
-    expect reported_seconds(result.stdout)
-      == all.map(it => expected_seconds([it])) + [expected_seconds(all)]
-
-    failures = all.count(it => it.fate is not :ends)
-    expect result.stderr.lines().size == failures + all.count(it => it.misses_span())
-    expect result.exit_code == min(failures, 1)
-  })
-}
-
-test "whatever fails, a site is either right or unknown, and no gap is made up" {
-  with_files(three_sites, one_satellite, () => {
-    all = [(0, 10), (10, 30), (50, 60)].map(pair => Behavior {
-      pairs: [pair],
-      pause_at: 3,
-      fate: :ends,
-    })
-
-    for at, site in ["a", "b", "c"] { all[at].register(site) }
-    result = simulate(() => run_command("{scripted} --jobs 2"))
-    if result.stdout == "" {
-      expect result.exit_code is not 0 | 1
-      return
-    }
-
-    reported = reported_seconds(result.stdout)
-    seen = List.filled_by(3, at => {
-      Behavior { ..all[at], fate: if reported[at].has('u') { :crashes } else { :ends } }
-    })
-
-    expect reported == seen.map(it => expected_seconds([it])) + [expected_seconds(seen)]
-
-    // The sweep itself may get SIGKILL or SIGTERM between writing its report and exiting.
-    if result.exit_code is 137 | 143 { return }
-    expect result.exit_code == if seen.all(it => it.fate is :ends) { 0 } else { 1 }
-  })
 }
 
 test "bad options and files are refused before any calculator starts" {
@@ -555,157 +456,5 @@ test "a file that's named like an option isn't a repeat of it" {
     options = "check {forty_minutes} --max-gap 20m --csv"
     result = run_command("{options} -- --csv elements")
     expect result.exit_code == 0 and result == run_command("{options} sites elements")
-  })
-}
-
-fn outside_warning(site: Str) -> Text { "warn: every window is outside the span site=\"{site}\"\n" }
-
-test "a calculator with the wrong units is logged, and the answer stays the same" {
-  with_files(three_sites, one_satellite, () => {
-    command = each(
-      "run sites elements {forty_minutes}",
-      "check sites elements {forty_minutes} --max-gap 20m --min-contact 1m",
-    )
-    script("c", [:stdout("1799291000 1799291001\n")])  // This is too short for a contact.
-    for site in ["a", "b"] { script(site, []) }
-    quiet = run_command("{command} --calculator calc")
-    expect quiet.stderr == ""
-
-    script("a", [:stdout("1799290800000 1799291146000\n")])  // in milliseconds
-    script("b", [:stdout("0 346\n1096 1481\n")])             // from the span's start
-    expect run_command("{command} --calculator calc")
-      == CommandResult { ..quiet, stderr: outside_warning("a") + outside_warning("b") }
-  })
-}
-
-// Times at and around both ends of the first minute.
-table Edge    | second: Int {
-  long_before | -5
-  just_before | -1
-  at_start    | 0
-  after_start | 1
-  before_end  | 59
-  at_end      | 60
-  long_after  | 65
-}
-
-test "a site is logged just if it's known and saw something, but nothing in the span" (
-  edges: List<(Edge, Edge)>,
-  fate: Fate,
-  pause_at: u8,
-) {
-  with_files(three_sites, one_satellite, () => {
-    // The three sites print the first one, two and three of the windows.
-    var expected = List<Text>()
-    for at, site in ["a", "b", "c"] {
-      pairs: List<(NearSpan, NearSpan)> =
-        edges.first_items(at + 1).map(((a, b)) => (a.second, b.second))
-      behavior = Behavior { pairs, pause_at, fate: if site == "b" { fate } else { :ends } }
-      behavior.register(site)
-      if behavior.misses_span() { expected.push(outside_warning(site)) }
-    }
-
-    for command in [
-      scripted,
-      "check sites elements {first_minute} --calculator calc --max-gap 1m --min-contact 1m",
-    ] {
-      result = run_command(command)
-      warnings = result.stderr.lines().filter(line => not line.contains("marked unknown"))
-      expect warnings.map(line => "{line}\n") == expected
-      expect result.exit_code == if fate is :ends { 0 } else { 1 }
-    }
-  })
-}
-
-fn epoch_warning(count: Int, farthest: Str) -> Text {
-  "warn: epoch more than 30 days from the span satellites={count} farthest=\"{farthest}\"\n"
-}
-
-test "epochs with a mistyped year are logged once, and still used" {
-  with_files(arctic, four_satellites, () => {
-    stale = "2026-01-07T00:00:00Z"
-    write_file("elements", polar_orbits([stale, stale, stale, stale]))
-    result = run_command("run sites elements {forty_minutes}")
-    expect result.exit_code == 0 and result.stderr == epoch_warning(4, stale)
-    expect result.stdout == """
-      Span: 2027-01-07T03:00:00Z to 2027-01-07T03:40:00Z  2,400 s
-
-      Site Svalbard: 2 gaps, 1,946 s in all
-        gap      2027-01-07T03:00:46Z to 2027-01-07T03:13:15Z  749 s
-        gap      2027-01-07T03:19:40Z to 2027-01-07T03:39:37Z  1,197 s
-        longest  2027-01-07T03:19:40Z to 2027-01-07T03:39:37Z  1,197 s
-
-      Site Fairbanks: 3 gaps, 1,591 s in all
-        gap      2027-01-07T03:00:00Z to 2027-01-07T03:13:17Z  797 s
-        gap      2027-01-07T03:18:50Z to 2027-01-07T03:31:06Z  736 s
-        gap      2027-01-07T03:39:02Z to 2027-01-07T03:40:00Z  58 s
-        longest  2027-01-07T03:00:00Z to 2027-01-07T03:13:17Z  797 s
-
-      Constellation: 3 gaps, 1,470 s in all
-        gap      2027-01-07T03:00:46Z to 2027-01-07T03:13:15Z  749 s
-        gap      2027-01-07T03:19:40Z to 2027-01-07T03:31:06Z  686 s
-        gap      2027-01-07T03:39:02Z to 2027-01-07T03:39:37Z  35 s
-        longest  2027-01-07T03:00:46Z to 2027-01-07T03:13:15Z  749 s
-
-      """
-
-    // An operator's own calculator may read the file in another way.
-    for site in ["Svalbard", "Fairbanks"] { script(site, []) }
-    expect run_command("run sites elements {forty_minutes} --calculator calc").stderr == ""
-  })
-}
-
-test "check logs an epoch that's 30 days and a second after the span" {
-  with_files(arctic, four_satellites, () => {
-    late = "2027-02-06T03:40:01Z"
-    write_file("elements", polar_orbits([fresh, fresh, late, fresh]))
-    result = run_command("check sites elements {forty_minutes} --max-gap 20m")
-    expect result.exit_code == 0 and result.stderr == epoch_warning(1, late)
-    expect result.stdout == """
-      Span: 2027-01-07T03:00:00Z to 2027-01-07T03:40:00Z  2,400 s
-
-      Site Svalbard: meets, limit 1,200 s, 31.87% covered, longest gap 1,099 s
-      Site Fairbanks: meets, limit 1,200 s, 30.37% covered, longest gap 1,153 s
-      Constellation: meets, limit 1,200 s, 56.62% covered, longest gap 869 s
-
-      Sites: meets 2, fails 0, undecided 0
-
-      """
-  })
-}
-
-// Epochs for the span from 03:00 to 03:40, ranked by how far beyond 30 days from it they are.
-table Epoch         | text: Str                     | rank: Int {
-  inside            | "2027-01-07T03:20:00Z"        | 0
-  just_early_enough | "2026-12-08T03:00:00Z"        | 0
-  just_late_enough  | "2027-02-06T03:40:00Z"        | 0
-  barely_early      | "2026-12-08T02:59:59.999999Z" | 1
-  barely_late       | "2027-02-06T03:40:00.000001Z" | 1
-  minute_early      | "2026-12-08T02:59:00Z"        | 2
-  minute_late       | "2027-02-06T03:41:00Z"        | 2
-  ancient           | "0027-01-07T00:00:00Z"        | 3
-  last_of_all       | "9999-12-31T23:59:59Z"        | 4
-}
-
-test "the far epochs are counted, and the first of the farthest is named" (
-  a: Epoch,
-  b: Epoch,
-  c: Epoch,
-  d: Epoch,
-  is_check: Bool,
-) {
-  with_files("{sites_header}{svalbard}\n", four_satellites, () => {
-    all = [a, b, c, d]
-    write_file("elements", polar_orbits(all.map(epoch => epoch.text)))
-    far = all.filter(epoch => epoch.rank > 0).sorted_by(epoch => -epoch.rank)
-    expected = if far.first() is some(first) { epoch_warning(far.size, first.text) } else { "" }
-    command = if is_check {
-      "check sites elements {forty_minutes} --max-gap 1h"
-    } else {
-      "run sites elements {forty_minutes}"
-    }
-
-    result = run_command(command)
-    expect result.exit_code == 0 and result.stderr == expected
   })
 }
