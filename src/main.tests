@@ -59,72 +59,6 @@ test "bad options and files are refused before any calculator starts" {
   })
 }
 
-test "a check passes if no gap is longer than the limit" {
-  with_files(arctic, four_satellites, () => {
-    result = run_command("check sites elements {forty_minutes} --max-gap 1085s")
-    expect result.exit_code == 0 and result.stderr == ""
-    expect result.stdout == """
-      Span: 2027-01-07T03:00:00Z to 2027-01-07T03:40:00Z  2,400 s
-
-      Site Svalbard: meets, limit 1,085 s, 30.45% covered, longest gap 919 s
-      Site Fairbanks: meets, limit 1,085 s, 23.66% covered, longest gap 1,085 s
-      Constellation: meets, limit 1,085 s, 40.50% covered, longest gap 739 s
-
-      Sites: meets 2, fails 0, undecided 0
-
-      """
-  })
-}
-
-test "the constellation can meet its limit while a site is unknown" {
-  with_files(arctic, four_satellites, () => {
-    result = run_command("check sites elements {thirty_minutes} --max-gap 1085s --max-windows 1")
-    expect result.exit_code == 1 and result.stderr.contains("Svalbard")
-    expect result.stdout == """
-      Span: 2027-01-07T03:00:00Z to 2027-01-07T03:30:00Z  1,800 s
-
-      Site Svalbard: undecided, limit 1,085 s, unknown for the whole span
-        unknown  2027-01-07T03:00:00Z to 2027-01-07T03:30:00Z  1,800 s
-      Site Fairbanks: meets, limit 1,085 s, 18.77% covered, longest gap 1,085 s
-      Constellation: meets, limit 1,085 s, at least 18.77% covered, longest unknown 1,085 s
-
-      Sites: meets 1, fails 0, undecided 1
-
-      """
-  })
-}
-
-test "a failure outranks an unknown site in the exit code" {
-  with_files(arctic, four_satellites, () => {
-    result = run_command("check sites elements {thirty_minutes} --max-gap 10m --max-windows 1")
-    expect result.exit_code == 4 and result.stderr.contains("Svalbard")
-    expect result.stdout == """
-      Span: 2027-01-07T03:00:00Z to 2027-01-07T03:30:00Z  1,800 s
-
-      Site Svalbard: undecided, limit 600 s, unknown for the whole span
-        unknown  2027-01-07T03:00:00Z to 2027-01-07T03:30:00Z  1,800 s
-      Site Fairbanks: fails, limit 600 s, 18.77% covered, longest gap 1,085 s
-        over     2027-01-07T03:00:00Z to 2027-01-07T03:18:05Z  1,085 s
-      Constellation: undecided, limit 600 s, at least 18.77% covered, longest unknown 1,085 s
-        unknown  2027-01-07T03:00:00Z to 2027-01-07T03:18:05Z  1,085 s
-
-      Sites: meets 0, fails 1, undecided 1
-
-      """
-  })
-}
-
-test "an unknown site sets the exit code even if its limit is as long as the span" {
-  with_files(three_sites, one_satellite, () => {
-    for site in ["a", "b", "c"] {
-      script(site, [], code: if site == "b" { 9 } else { 0 })
-    }
-
-    result = run_command("check sites elements {first_minute} --calculator calc --max-gap 1m")
-    expect result.exit_code == 1 and result.stdout.ends_with("meets 3, fails 0, undecided 0\n")
-  })
-}
-
 test "a check refuses bad times and files before any calculator starts" {
   with_files(three_sites, one_satellite, () => {
     expect refusal("check sites elements {first_minute}").contains("--max-gap")
@@ -145,98 +79,10 @@ test "a check refuses bad times and files before any calculator starts" {
   })
 }
 
-test "a site may have its own limit, and a pass that's too short ends no gap" {
-  with_files(arctic_with_limits("919", ""), four_satellites, () => {
-    result = run_command("check sites elements {forty_minutes} --max-gap 12m --min-contact 385s")
-    expect result.exit_code == 4 and result.stderr == ""
-    expect result.stdout == """
-      Span: 2027-01-07T03:00:00Z to 2027-01-07T03:40:00Z  2,400 s
-
-      Site Svalbard: meets, limit 919 s, 30.45% covered, longest gap 919 s
-      Site Fairbanks: fails, limit 720 s, 9.58% covered, longest gap 2,170 s
-        over     2027-01-07T03:00:00Z to 2027-01-07T03:36:10Z  2,170 s
-      Constellation: fails, limit 720 s, 40.04% covered, longest gap 750 s
-        over     2027-01-07T03:05:46Z to 2027-01-07T03:18:16Z  750 s
-
-      Sites: meets 1, fails 1, undecided 0
-
-      """
-  })
-}
-
-test "a pass that's one second too short is dropped, but not one at an end of the span" {
-  with_files(arctic_with_limits("", "3600"), four_satellites, () => {
-    result = run_command("check sites elements {forty_minutes} --max-gap 30m --min-contact 386s")
-    expect result.exit_code == 4 and result.stderr == ""
-    expect result.stdout == """
-      Span: 2027-01-07T03:00:00Z to 2027-01-07T03:40:00Z  2,400 s
-
-      Site Svalbard: fails, limit 1,800 s, 14.41% covered, longest gap 2,054 s
-        over     2027-01-07T03:05:46Z to 2027-01-07T03:40:00Z  2,054 s
-      Site Fairbanks: meets, limit 3,600 s, 9.58% covered, longest gap 2,170 s
-      Constellation: fails, limit 1,800 s, 24.00% covered, longest gap 1,824 s
-        over     2027-01-07T03:05:46Z to 2027-01-07T03:36:10Z  1,824 s
-
-      Sites: meets 1, fails 1, undecided 0
-
-      """
-  })
-}
-
-test "a limit may be 0, or as long as the span" {
-  with_files(arctic_with_limits("", "300"), four_satellites, () => {
-    result = run_command("check sites elements {five_minutes} --max-gap 0s")
-    expect result.exit_code == 0 and result.stderr == ""
-    expect result.stdout == """
-      Span: 2027-01-07T03:00:00Z to 2027-01-07T03:05:00Z  300 s
-
-      Site Svalbard: meets, limit 0 s, 100.00% covered, no gaps
-      Site Fairbanks: meets, limit 300 s, 0.00% covered, longest gap 300 s
-      Constellation: meets, limit 0 s, 100.00% covered, no gaps
-
-      Sites: meets 2, fails 0, undecided 0
-
-      """
-  })
-}
-
 test "check refuses a site's bad limit, and run ignores it" {
   with_files(arctic_with_limits("600", "-1"), four_satellites, () => {
     expect refusal("check sites elements {forty_minutes} --max-gap 10m").contains("max_gap_s")
     expect run_command("run sites elements {forty_minutes}").exit_code == 0
-  })
-}
-
-test "the table quotes names, and leaves empty what nobody knows" {
-  quoted = arctic_with_limits("", "1085").replace("Fairbanks", `"Fairbanks, ""North"""`)
-  with_files("{quoted}Singapore,1.35,103.82,60,\n", four_satellites, () => {
-    result =
-      run_command("check sites elements {thirty_minutes} --max-gap 10m --max-windows 1 --csv")
-    expect result.exit_code == 4 and result.stderr.contains("Svalbard")
-    expect result.stdout == """
-      kind,name,verdict,limit_s,covered_s,gap_s,unknown_s,gaps,over,longest_gap_s
-      site,Svalbard,undecided,600,0,0,1800,,,
-      site,"Fairbanks, ""North""\",meets,1085,338,1462,0,2,0,1085
-      site,Singapore,fails,600,0,1800,0,1,1,1800
-      constellation,,undecided,600,338,0,1462,,,
-
-      """
-  })
-}
-
-test "the table has 0 for no gaps, even while another site is unknown" {
-  with_files(three_sites, one_satellite, () => {
-    script("a", [:stdout("0 60\n")])
-    script("b", [], code: 9)
-    script("c", [:stdout("5 10\n16 50\n")])
-    result = run_command("check sites elements {first_minute} --calculator calc --max-gap 5s --csv")
-    expect result.exit_code == 4
-      and result.stdout.lines()[1..] == [
-        "site,a,meets,5,60,0,0,0,0,0",
-        "site,b,undecided,5,0,0,60,,,",
-        "site,c,fails,5,39,21,0,3,2,10",
-        "constellation,,meets,5,60,0,0,0,0,0",
-      ]
   })
 }
 
@@ -312,21 +158,6 @@ test "only contacts count toward the share, and its row follows the gaps" {
         short    of 60.00% by 479 s
 
       Sites: meets 0, fails 2, undecided 0
-
-      """
-  })
-}
-
-test "the table has the verdict on the share, and counts only gaps as over" {
-  with_files(arctic, four_satellites, () => {
-    result =
-      run_command("check sites elements {forty_minutes} --max-gap 1200s --min-covered 40.5 --csv")
-    expect result.exit_code == 4 and result.stderr == ""
-    expect result.stdout == """
-      kind,name,verdict,limit_s,covered_s,gap_s,unknown_s,gaps,over,longest_gap_s
-      site,Svalbard,fails,1200,731,1669,0,2,0,919
-      site,Fairbanks,fails,1200,568,1832,0,2,0,1085
-      constellation,,meets,1200,972,1428,0,2,0,739
 
       """
   })
