@@ -92,6 +92,19 @@ test "check refuses a bad share before any calculator starts, and run takes none
   })
 }
 
+test "two sites with one name are refused" {
+  with_files("{arctic}Svalbard,78.92,11.93,5\n", four_satellites, () => {
+    expect refusal("check sites elements {forty_minutes} --max-gap 20m").contains("Svalbard")
+  })
+}
+
+test "one orbit that's underground is refused, though the others are sound" {
+  elements = four_satellites.replace("7178,0.001,98.6,90,0,90", "800,0.001,98.6,90,0,90")
+  with_files(arctic, elements, () => {
+    expect refusal("run sites elements {forty_minutes}").contains("perigee")
+  })
+}
+
 test "of two limits or shares, neither is dropped" {
   with_files(arctic, four_satellites, () => {
     check = "check sites elements {forty_minutes} --max-gap 10m"

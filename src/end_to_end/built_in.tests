@@ -1,7 +1,7 @@
 // The built-in calculator, by itself and in a sweep.
 import server/scenarios { CommandResult, run_command }
 import /src/main { at_the_pole, summaries, with_files }
-import /src/samples { elements_header, one_satellite, three_sites }
+import /src/samples { elements_header, four_satellites, one_satellite, three_sites }
 
 with scenarios
 
@@ -9,6 +9,15 @@ test "the calculator prints each pass, clipped to the span" {
   with_files("", "", () => {
     expect run_command("{at_the_pole} --start=946728000 --end=946734000", input: one_satellite)
       == CommandResult { stdout: "946728000 946728269\n946733568 946734000\n" }
+  })
+}
+
+test "the calculator prints the passes of several satellites" {
+  with_files("", "", () => {
+    site = "--site=Svalbard --latitude=78.23 --longitude=15.39 --min-elevation=5"
+    span = "--start=1799290800 --end=1799293200"
+    expect run_command("visibility {site} {span}", input: four_satellites)
+      == CommandResult { stdout: "1799290800 1799291146\n1799291896 1799292281\n" }
   })
 }
 

@@ -121,6 +121,26 @@ test "a share that an unknown site could make up is undecided, and exits with 1"
   })
 }
 
+test "a known site can fail a share that's undecided for the constellation" {
+  with_files(arctic, four_satellites, () => {
+    result = run_command(
+      "check sites elements {thirty_minutes} --max-gap 30m --min-covered 50 --max-windows 1"
+    )
+    expect result.exit_code == 4 and result.stderr.contains("Svalbard")
+    expect result.stdout == """
+      Span: 2027-01-07T03:00:00Z to 2027-01-07T03:30:00Z  1,800 s
+
+      Site Svalbard: undecided, limit 1,800 s, unknown for the whole span
+      Site Fairbanks: fails, limit 1,800 s, 18.77% covered, longest gap 1,085 s
+        short    of 50.00% by 562 s
+      Constellation: undecided, limit 1,800 s, at least 18.77% covered, longest unknown 1,085 s
+
+      Sites: meets 0, fails 1, undecided 1
+
+      """
+  })
+}
+
 test "a share goes by its value, and 0 is the same as none" {
   with_files(arctic, four_satellites, () => {
     check = "check sites elements {forty_minutes} --max-gap 1000s"
