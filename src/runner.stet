@@ -3,11 +3,10 @@ import children { Children, Event }
 import cli
 import exec { any_argument }
 import logging
-import tasks
 import ./answers { Answer, MaxWindows, has_cause_to_stop, is_all_outside, is_faithful }
 import ./coverage { Outcome }
 import ./sites { Site }
-import ./timers { Round, Timer, Turn }
+import ./timers { Round, Timer }
 import ./windows { Span }
 
 // How long a calculator's own processes get to end once it has exited. Some can't end any sooner,
@@ -98,7 +97,7 @@ pub fn run(plan: Plan) -> List<Outcome> {
   var missed_span = List.filled(plan.sites.size, false)
   var calculators = Children<Int>.new(max_queued_bytes: plan.elements.size)
   var running = Map<Int, Answer>(), next_site = 0
-  var timers = Map<Int, Timer>(), is_busy = false
+  var timers = Map<Int, Timer>(), round = Round.idle()
   var is_out_of_room = false  // whether the system has refused a start since the latest exit
 
   while next_site < plan.sites.size or not running.is_empty() {
@@ -109,7 +108,8 @@ pub fn run(plan: Plan) -> List<Outcome> {
     invariant Children<Int>.add.calls.size == next_site == ended_count(events()) + running.size
 
     // A time limit counts from the start, so a site loses nothing by waiting for its turn.
-    if next_site < plan.sites.size and running.size < plan.jobs and not is_out_of_room {
+    is_starting = next_site < plan.sites.size and running.size < plan.jobs and not is_out_of_room
+    if is_starting {
       started = start(plan.sites[next_site], plan)
 
       // The running calculators may hold the files or processes that this one needs.
@@ -119,22 +119,18 @@ pub fn run(plan: Plan) -> List<Outcome> {
       timers[next_site] = hand_over(edit calculators, next_site, started, plan)
       running[next_site] = Answer.new(plan.span, plan.max_windows)
       next_site += 1
-
-      // Input is only written during a wait. Without one now, a calculator's time would run out
-      // while a long list of others was being started.
-      is_busy = true
     }
 
-    var round = begin_round(edit calculators, is_busy)
+    // Input is only written in a round, so one follows each start. It doesn't wait, since there may
+    // be more calculators to start.
+    round = round.next(may_wait: not is_starting, () => calculators.wait())
     while calculators.next() is some(event) {
       invariant 0 <= next_site <= plan.sites.size
         and outcomes.size == missed_span.size == plan.sites.size
       invariant is_tracked(running, outcomes, missed_span, next_site, events(), plan)
       invariant Children<Int>.add.calls.size == next_site == ended_count(events()) + running.size
 
-      began = Clock.monotonic()
-      turn = Turn.of(event)
-      match take event {
+      round.take_turn(event, () => match event {
         :output(index, chunk) => {
           edit answer = running[index]
           answer.add_output(chunk)
@@ -151,13 +147,12 @@ pub fn run(plan: Plan) -> List<Outcome> {
           _ = timers.swap_remove(index)
           is_out_of_room = false
         }
-      }
-
-      round.turns.push(Turn { ..turn, took: Clock.monotonic() - began })
+      })
     }
 
-    end_round(edit calculators, edit timers, round)
-    is_busy = not round.turns.is_empty()
+    for index, edit timer in timers {
+      if timer.end_round(round) is some(left) { calculators.set_time_limit(index, left) }
+    }
   }
 
   // A log that nobody is reading would hold up the calculators, so these wait until all have ended.
@@ -219,26 +214,7 @@ fn hand_over(
   again = calculators.send(index, plan.elements)
   if again is :queued and not plan.elements.is_empty() { panic("the queue holds only one copy") }
   calculators.close(index)
-  Timer.new(index, Clock.monotonic() + plan.time_limit, has_input_left: again is :full)
-}
-
-// While the sweep is busy, it reads without waiting, so that idle time isn't taken for reading.
-fn begin_round(edit calculators: Children<Int>, is_busy: Bool) -> Round {
-  if not is_busy {
-    calculators.wait()
-    return Round { reading: 0s }
-  }
-
-  began = Clock.monotonic()
-  tasks.limit_waits(0s, () => calculators.wait())
-  Round { reading: Clock.monotonic() - began }
-}
-
-fn end_round(edit calculators: Children<Int>, edit timers: Map<Int, Timer>, round: Round) {
-  now = Clock.monotonic()
-  for index, edit timer in timers {
-    if timer.end_round(round, now) is some(left) { calculators.set_time_limit(index, left) }
-  }
+  Timer.start(index, plan.time_limit, has_input_left: again is :full)
 }
 
 fn command_for(site: Site, plan: Plan) -> Command {
