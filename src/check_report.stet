@@ -4,7 +4,7 @@ import ./check_wording {
   tally_text,
 }
 import ./coverage { Timeline }
-import ./report { add_rows, heading, seconds }
+import ./layout { add_rows, heading, seconds }
 import ./sites { Site }
 import ./verdicts { Finding, Findings, Verdict }
 import ./windows { Span, longest, total }

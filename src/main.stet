@@ -3,13 +3,13 @@
 import cli
 import io
 import logging
-import time
 import unix
 import ./answers { MaxWindows }
 import ./check_report
 import ./check_table
 import ./check_wording { report_text, table_text }
 import ./epochs
+import ./layout
 import ./orbits
 import ./report
 import ./runner { Plan }
@@ -236,10 +236,9 @@ fn read_elements(file: cli.File, options: RunOptions) -> List<u8> {
 
 fn log_far_epochs(satellites: [orbits.Orbit], span: Span) {
   far = epochs.far_from(satellites.map(orbit => orbit.epoch), span) else return
-  farthest = time.format(far.farthest).replace(".000Z", "Z")
   logging.warn("epoch more than 30 days from the span", [
     ("satellites", "{far.count}"),
-    ("farthest", "{farthest}"),
+    ("farthest", "{layout.utc(far.farthest)}"),
   ])
 }
 

@@ -1,11 +1,9 @@
 // Writes the report: a section for each site, and then one for the constellation.
-import time
 import ./coverage { Outcome, Timeline, is_of_site }
+import ./layout { add_rows, heading, seconds }
 import ./sites { Site }
-import ./windows { Second, Span, Window, longest, total }
-import ./wording {
-  is_report, range_text, rows, section_text, site_sections, span_line, summary_text, time_text,
-}
+import ./windows { Span, longest, total }
+import ./wording { is_report, section_text, site_sections, span_line, summary_text }
 
 // `outcomes` has one item for each site, in the same order.
 pub fn render(all_sites: [Site], outcomes: [Outcome], span: Span) -> Text {
@@ -31,12 +29,6 @@ pub fn render(all_sites: [Site], outcomes: [Outcome], span: Span) -> Text {
   report
 }
 
-pub fn heading(span: Span) -> Text {
-  claim result == span_line(span)
-
-  "Span: {describe(Window { start: span.start, end: span.end })}\n"
-}
-
 fn section(title: Str, timeline: Timeline) -> Text {
   claim result == section_text(title, timeline)
 
@@ -45,12 +37,6 @@ fn section(title: Str, timeline: Timeline) -> Text {
   if longest(timeline.gaps) is some(gap) { add_rows(edit text, "  longest  ", [gap]) }
   add_rows(edit text, "  unknown  ", timeline.unknown)
   text
-}
-
-pub fn add_rows(edit text: Text, label: Str, windows: [Window]) {
-  claim text == old text + rows(label, windows)
-
-  for window in windows { text.add("{label}{describe(window)}\n") }
 }
 
 fn summary(timeline: Timeline) -> Text {
@@ -65,18 +51,4 @@ fn summary(timeline: Timeline) -> Text {
   } else {
     "unknown for {seconds(total(timeline.unknown))}, and covered for the rest"
   }
-}
-
-fn describe(window: Window) -> Text {
-  claim result == range_text(window.start, window.end)
-
-  "{timestamp(window.start)} to {timestamp(window.end)}  {seconds(window.length())}"
-}
-
-pub fn seconds(count: Int) -> Text { "{count.with_commas()} s" }
-
-fn timestamp(second: Second) -> Text {
-  claim result == time_text(second)
-
-  time.format(Moment.from_seconds(second)).replace(".000Z", "Z")
 }
