@@ -2,20 +2,18 @@
 // `sweep visibility` for each site.
 import cli
 import io
-import logging
 import unix
 import ./answers { MaxWindows }
 import ./check_report
 import ./check_table
 import ./check_wording { report_text, table_text }
-import ./epochs
-import ./layout
 import ./orbits
 import ./report
 import ./runner { Plan }
 import ./sites { Site }
 import ./verdicts { Requirement, Share, any_fails }
 import ./visibility
+import ./warnings
 import ./windows { Second, Span, Window }
 import ./wording { is_report }
 
@@ -228,18 +226,10 @@ fn plan_for(take ground_sites: List<Site>, take elements: List<u8>, options: Run
 fn read_elements(file: cli.File, options: RunOptions) -> List<u8> {
   elements = io.read(file.path())
   if options.calculator is none {
-    log_far_epochs(orbits.parse(elements.utf8_lossy()), options.span())
+    warnings.log_far_epochs(orbits.parse(elements.utf8_lossy()), options.span())
   }
 
   elements
-}
-
-fn log_far_epochs(satellites: [orbits.Orbit], span: Span) {
-  far = epochs.far_from(satellites.map(orbit => orbit.epoch), span) else return
-  logging.warn("epoch more than 30 days from the span", [
-    ("satellites", "{far.count}"),
-    ("farthest", "{layout.utc(far.farthest)}"),
-  ])
 }
 
 fn print_windows(options: VisibilityOptions) -> u8 {

@@ -2,11 +2,11 @@
 import children { Children, Event }
 import cli
 import exec { any_argument }
-import logging
 import ./answers { Answer, MaxWindows, has_cause_to_stop, is_all_outside, is_faithful }
 import ./coverage { Outcome }
 import ./sites { Site }
 import ./timers { Round, Timer }
+import ./warnings
 import ./windows { Span }
 
 // How long a calculator's own processes get to end once it has exited. Some can't end any sooner,
@@ -59,7 +59,7 @@ pub fn run(plan: Plan) -> List<Outcome> {
   claim every index, outcome in result { is_own_outcome(outcome, index, events(), plan) }
 
   // The sites that are picked for the warning are just those whose windows all missed the span.
-  claim last log_missed_spans(all_sites, picked) returned _
+  claim last warnings.log_missed_spans(all_sites, picked) returned _
     and identical(all_sites, plan.sites)
     and picked.size == result.size
     and every index, outcome in result {
@@ -141,7 +141,7 @@ pub fn run(plan: Plan) -> List<Outcome> {
         :exited(index, ending) => {
           var answer = running.swap_remove(index) else panic("a child exits only once")
           answer.finish(ending)
-          log_failure(plan.sites[index], answer, ending)
+          warnings.log_failure(plan.sites[index], answer, ending)
           outcomes[index] = answer.outcome(ending)
           missed_span[index] = answer.missed_span(ending)
           _ = timers.swap_remove(index)
@@ -156,7 +156,7 @@ pub fn run(plan: Plan) -> List<Outcome> {
   }
 
   // A log that nobody is reading would hold up the calculators, so these wait until all have ended.
-  log_missed_spans(plan.sites, missed_span)
+  warnings.log_missed_spans(plan.sites, missed_span)
   outcomes
 }
 
@@ -228,23 +228,5 @@ fn command_for(site: Site, plan: Plan) -> Command {
     "{program.setting()} --site={name} --latitude={latitude} --longitude={longitude} --min-elevation={elevation} --start={start} --end={end}"
   } else {
     "/proc/self/exe visibility --site={name} --latitude={latitude} --longitude={longitude} --min-elevation={elevation} --start={start} --end={end}"
-  }
-}
-
-fn log_failure(site: Site, answer: Answer, ending: exec.RunResult) {
-  problem = answer.problem(ending) else return
-  var fields: List<(LogLine, LogLine)> = [("site", "{site.name}"), ("calculator", "{problem}")]
-  errors = answer.error_text()
-  if not errors.is_empty() { fields.push(("stderr", "{errors}")) }
-  logging.warn("site marked unknown", fields)
-}
-
-fn log_missed_spans(all_sites: [Site], missed_span: [Bool]) {
-  require all_sites.size == missed_span.size
-
-  for index, site in all_sites {
-    if missed_span[index] {
-      logging.warn("every window is outside the span", [("site", "{site.name}")])
-    }
   }
 }
