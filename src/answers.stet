@@ -41,6 +41,10 @@ pub Problem is Shown {
   }
 }
 
+// What's kept of a site once its calculator has ended. `missed_span` is whether it's known, and saw
+// something, but nothing in the span.
+pub data Finished { outcome: Outcome, missed_span: Bool }
+
 // The windows that a calculator has printed so far.
 type Seen {
   span: Span,

@@ -2,7 +2,7 @@
 import children { Children, Event }
 import cli
 import exec { any_argument }
-import ./answers { Answer, MaxWindows, has_cause_to_stop, is_all_outside, is_faithful }
+import ./answers { Answer, Finished, MaxWindows, has_cause_to_stop, is_all_outside, is_faithful }
 import ./coverage { Outcome }
 import ./sites { Site }
 import ./timers { Round, Timer }
@@ -24,6 +24,18 @@ pub data Plan {
   jobs: Jobs,
   time_limit: Duration,
   max_windows: MaxWindows,
+}
+
+// A site whose calculator has been started, and hasn't ended yet.
+data Running { answer: Answer, timer: Timer }
+
+// How far a sweep has come. Each site goes by its index in the plan, which is its child's key too.
+type Sweep {
+  calculators: Children<Int>,
+  next_site: Int = 0,  // This one and those after it are waiting for their turn.
+  running: Map<Int, Running> = Map(),
+  finished: List<Finished>,      // one for each site, which is unknown until its calculator ends
+  is_out_of_room: Bool = false,  // whether the system has refused a start since the latest exit
 }
 
 // All that the children have reported so far, in order.
@@ -53,17 +65,17 @@ spec fn is_own_outcome(outcome: Outcome, index: Int, events: [Event<Int>?], plan
   }
 }
 
-// Returns each site's outcome, in the order of the sites. A child's key is its site's index.
+// Returns each site's outcome, in the order of the sites.
 pub fn run(plan: Plan) -> List<Outcome> {
   claim result.size == plan.sites.size
   claim every index, outcome in result { is_own_outcome(outcome, index, events(), plan) }
 
   // The sites that are picked for the warning are just those whose windows all missed the span.
-  claim last warnings.log_missed_spans(all_sites, picked) returned _
+  claim last warnings.log_missed_spans(all_sites, finished) returned _
     and identical(all_sites, plan.sites)
-    and picked.size == result.size
+    and finished.size == result.size
     and every index, outcome in result {
-      picked[index] == is_all_outside(outcome, output_of(index, events()), plan.span)
+      finished[index].missed_span == is_all_outside(outcome, output_of(index, events()), plan.span)
     }
 
   // The child that has a site's key was started for that site, and has the time limit.
@@ -93,96 +105,122 @@ pub fn run(plan: Plan) -> List<Outcome> {
   claim before Children<Int>.send(_, _, input) { input == plan.elements }
   claim if succeeds { Children<Int>.add.calls.size == plan.sites.size }
 
-  var outcomes = List.filled(plan.sites.size, Outcome.unknown)
-  var missed_span = List.filled(plan.sites.size, false)
-  var calculators = Children<Int>.new(max_queued_bytes: plan.elements.size)
-  var running = Map<Int, Answer>(), next_site = 0
-  var timers = Map<Int, Timer>(), round = Round.idle()
-  var is_out_of_room = false  // whether the system has refused a start since the latest exit
-
-  while next_site < plan.sites.size or not running.is_empty() {
+  var sweep = Sweep.new(plan), round = Round.idle()
+  while not sweep.is_done(plan) {
     // Starting a calculator keeps this true, and below, so does each event.
-    invariant 0 <= next_site <= plan.sites.size
-      and outcomes.size == missed_span.size == plan.sites.size
-    invariant is_tracked(running, outcomes, missed_span, next_site, events(), plan)
-    invariant Children<Int>.add.calls.size == next_site == ended_count(events()) + running.size
-
-    // A time limit counts from the start, so a site loses nothing by waiting for its turn.
-    is_starting = next_site < plan.sites.size and running.size < plan.jobs and not is_out_of_room
-    if is_starting {
-      started = start(plan.sites[next_site], plan)
-
-      // The running calculators may hold the files or processes that this one needs.
-      is_out_of_room = started is :failed(cause) and cause.is_transient() and not running.is_empty()
-      if is_out_of_room { continue }
-
-      timers[next_site] = hand_over(edit calculators, next_site, started, plan)
-      running[next_site] = Answer.new(plan.span, plan.max_windows)
-      next_site += 1
-    }
+    invariant is_tracked(sweep, events(), plan) and Children<Int>.add.calls.size == sweep.next_site
 
     // Input is only written in a round, so one follows each start. It doesn't wait, since there may
     // be more calculators to start.
-    round = round.next(may_wait: not is_starting, () => calculators.wait())
-    while calculators.next() is some(event) {
-      invariant 0 <= next_site <= plan.sites.size
-        and outcomes.size == missed_span.size == plan.sites.size
-      invariant is_tracked(running, outcomes, missed_span, next_site, events(), plan)
-      invariant Children<Int>.add.calls.size == next_site == ended_count(events()) + running.size
+    has_started = sweep.start_next(plan)
+    round = round.next(may_wait: not has_started, () => sweep.calculators.wait())
+    while sweep.calculators.next() is some(event) {
+      invariant is_tracked(sweep, events(), plan)
+        and Children<Int>.add.calls.size == sweep.next_site
 
-      round.take_turn(event, () => match event {
-        :output(index, chunk) => {
-          edit answer = running[index]
-          answer.add_output(chunk)
-          if answer.is_spoiled() { calculators.stop(index) }
-        }
-        :error(index, chunk) => running[index].add_error(chunk)
-        :writable(index) => timers[index].has_input_left = false
-        :exited(index, ending) => {
-          var answer = running.swap_remove(index) else panic("a child exits only once")
-          answer.finish(ending)
-          warnings.log_failure(plan.sites[index], answer, ending)
-          outcomes[index] = answer.outcome(ending)
-          missed_span[index] = answer.missed_span(ending)
-          _ = timers.swap_remove(index)
-          is_out_of_room = false
-        }
-      })
+      round.take_turn(event, () => sweep.handle(event, plan))
+
+      // An exit is the hard case, since it moves a site from `running` to `finished`.
+      prove if event is :exited(_, _) { is_tracked(sweep, events(), plan) }
     }
 
-    for index, edit timer in timers {
-      if timer.end_round(round) is some(left) { calculators.set_time_limit(index, left) }
-    }
+    sweep.move_time_limits(round)
   }
 
   // A log that nobody is reading would hold up the calculators, so these wait until all have ended.
-  warnings.log_missed_spans(plan.sites, missed_span)
-  outcomes
+  warnings.log_missed_spans(plan.sites, sweep.finished)
+  outcomes_of(take sweep.finished)
 }
 
-// Each site is running, has its outcome, or is still waiting for its turn.
-spec fn is_tracked(
-  running: Map<Int, Answer>,
-  outcomes: [Outcome],
-  missed_span: [Bool],
-  next_site: Int,
-  events: [Event<Int>?],
-  plan: Plan,
-) -> Bool {
-  every index: Int {
-    if running.get(index) is some(answer) {
-      0 <= index < next_site
-        and answer.is_for(plan.span, plan.max_windows)
-        and answer.output == output_of(index, events)
-    } else if 0 <= index < next_site {
-      index < outcomes.size == missed_span.size
-        and is_own_outcome(outcomes[index], index, events, plan)
-        and missed_span[index]
-          == is_all_outside(outcomes[index], output_of(index, events), plan.span)
-    } else {
-      output_of(index, events).is_empty()
+// Each site is running, has finished, or is still waiting for its turn.
+spec fn is_tracked(sweep: Sweep, events: [Event<Int>?], plan: Plan) -> Bool {
+  0 <= sweep.next_site <= plan.sites.size == sweep.finished.size
+    and sweep.next_site == ended_count(events) + sweep.running.size
+    and every index: Int {
+      if sweep.running.get(index) is some(site) {
+        0 <= index < sweep.next_site
+          and site.answer.is_for(plan.span, plan.max_windows)
+          and site.answer.output == output_of(index, events)
+      } else if 0 <= index < sweep.next_site {
+        is_own_outcome(sweep.finished[index].outcome, index, events, plan)
+          and sweep.finished[index].missed_span
+            == is_all_outside(sweep.finished[index].outcome, output_of(index, events), plan.span)
+      } else {
+        output_of(index, events).is_empty()
+      }
     }
+}
+
+fn Sweep.new(plan: Plan) -> Sweep {
+  Sweep {
+    calculators: Children<Int>.new(max_queued_bytes: plan.elements.size),
+    finished: List.filled(plan.sites.size, Finished { outcome: :unknown, missed_span: false }),
   }
+}
+
+fn Sweep.is_done(self, plan: Plan) -> Bool { @next_site == plan.sites.size and @running.is_empty() }
+
+// Starts the next site's calculator if there's room for it, and returns whether it did. A time
+// limit counts from the start, so a site loses nothing by waiting for its turn.
+fn Sweep.start_next(edit self, plan: Plan) -> Bool {
+  if @next_site == plan.sites.size or @running.size >= plan.jobs or @is_out_of_room { return false }
+  started = start(plan.sites[@next_site], plan)
+
+  // The running calculators may hold the files or processes that this one needs.
+  @is_out_of_room = started is :failed(cause) and cause.is_transient() and not @running.is_empty()
+  if @is_out_of_room { return false }
+
+  timer = hand_over(edit @calculators, @next_site, started, plan)
+  @running[@next_site] = Running { answer: Answer.new(plan.span, plan.max_windows), timer }
+  @next_site += 1
+  true
+}
+
+fn Sweep.handle(edit self, event: Event<Int>, plan: Plan) {
+  match event {
+    :output(index, chunk) => {
+      edit answer = @running[index].answer
+      answer.add_output(chunk)
+      if answer.is_spoiled() { @calculators.stop(index) }
+    }
+    :error(index, chunk) => @running[index].answer.add_error(chunk)
+    :writable(index) => @running[index].timer.has_input_left = false
+    :exited(index, ending) => @finish(index, ending, plan)
+  }
+}
+
+fn Sweep.finish(edit self, index: Int, ending: exec.RunResult, plan: Plan) {
+  var site = @running.swap_remove(index) else panic("a child exits only once")
+  site.answer.finish(ending)
+  warnings.log_failure(plan.sites[index], site.answer, ending)
+  @finished[index] = Finished {
+    outcome: site.answer.outcome(ending),
+    missed_span: site.answer.missed_span(ending),
+  }
+
+  @is_out_of_room = false
+}
+
+fn Sweep.move_time_limits(edit self, round: Round) {
+  // The same calculators are running, and no answer changes.
+  claim @running.size == (old @running).size
+  claim every index: Int {
+    @running.has(index) == (old @running).has(index)
+      and if @running.has(index) {
+        identical(@running[index].answer, (old @running)[index].answer)
+      }
+  }
+
+  for index, edit site in @running {
+    if site.timer.end_round(round) is some(left) { @calculators.set_time_limit(index, left) }
+  }
+}
+
+// This moves each site's windows, where `map` would copy them.
+fn outcomes_of(take finished: List<Finished>) -> List<Outcome> {
+  var outcomes = List<Outcome>()
+  for site in take finished { outcomes.push(take site.outcome) }
+  outcomes
 }
 
 fn start(site: Site, plan: Plan) -> exec.StartResult {
@@ -208,13 +246,21 @@ fn hand_over(
 
   // A calculator that didn't start takes no input, and is reported when it exits.
   if calculators.send(index, plan.elements) is :full { panic("the queue has room for the file") }
-
-  // It hasn't room for a second copy. Being refused one brings a `writable` event once the first is
-  // all written, which is the only way to learn of that and still close the input now.
-  again = calculators.send(index, plan.elements)
-  if again is :queued and not plan.elements.is_empty() { panic("the queue holds only one copy") }
+  has_input_left = ask_when_written(edit calculators, index, plan.elements)
   calculators.close(index)
-  Timer.start(index, plan.time_limit, has_input_left: again is :full)
+  Timer.start(index, plan.time_limit, has_input_left)
+}
+
+// Asks for a `writable` event once the queued elements have all been written, and returns whether
+// one is due. `children` only sends that event after it has refused some input, so this offers a
+// second copy, for which the queue has no room.
+fn ask_when_written(edit calculators: Children<Int>, index: Int, elements: [u8]) -> Bool {
+  if elements.is_empty() { return false }
+  match calculators.send(index, elements) {
+    :full => true
+    :closed => false  // The calculator didn't start.
+    :queued => panic("the queue holds only one copy")
+  }
 }
 
 fn command_for(site: Site, plan: Plan) -> Command {

@@ -1,7 +1,7 @@
 // Writes the lines of the log, on standard error.
 import exec
 import logging
-import ./answers { Answer }
+import ./answers { Answer, Finished }
 import ./epochs
 import ./layout
 import ./orbits { Orbit }
@@ -27,11 +27,11 @@ pub fn log_failure(site: Site, answer: Answer, ending: exec.RunResult) {
 }
 
 // Logs the sites whose windows were all outside the span.
-pub fn log_missed_spans(all_sites: [Site], missed_span: [Bool]) {
-  require all_sites.size == missed_span.size
+pub fn log_missed_spans(all_sites: [Site], finished: [Finished]) {
+  require all_sites.size == finished.size
 
   for index, site in all_sites {
-    if missed_span[index] {
+    if finished[index].missed_span {
       logging.warn("every window is outside the span", [("site", "{site.name}")])
     }
   }
