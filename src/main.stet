@@ -84,7 +84,7 @@ fn run_sweep(sites_file: cli.File, elements_file: cli.File, options: RunOptions)
   claim before runner.run(plan) {
     last io.read_text(sites_path, _) returned text
       and sites_path == sites_file.path()
-      and last sites.parse(text) returned listed
+      and last sites.parse(text, :ignored) returned listed
       and identical(plan.sites, listed)
       and last io.read(elements_path, _) returned elements
       and elements_path == elements_file.path()
@@ -106,7 +106,7 @@ fn run_sweep(sites_file: cli.File, elements_file: cli.File, options: RunOptions)
     last runner.run returned outcomes and (result == 1) == outcomes.has(:unknown)
   }
 
-  ground_sites = sites.parse(io.read_text(sites_file.path())) catch e {
+  ground_sites = sites.parse(io.read_text(sites_file.path()), :ignored) catch e {
     return io.report(bad_input, "sweep: the sites: {e}")
   }
 
@@ -133,8 +133,8 @@ fn check_sweep(
   claim before runner.run(plan) {
     last io.read_text(sites_path, _) returned text
       and sites_path == sites_file.path()
-      and last sites.parse_with_limits(text) returned listed
-      and identical(plan.sites, listed.0)
+      and last sites.parse(text, :read) returned listed
+      and identical(plan.sites, listed)
       and last io.read(elements_path, _) returned elements
       and elements_path == elements_file.path()
       and plan.elements == elements
@@ -146,8 +146,7 @@ fn check_sweep(
     last runner.run(plan) returned outcomes
       and judged == outcomes
       and span == plan.span
-      and last sites.parse_with_limits returned listed
-      and wanted.own_limits == listed.1
+      and wanted.own_limits == plan.sites.map(site => site.own_limit)
       and wanted.max_gap == check.max_gap.seconds()
       and wanted.min_contact == check.min_contact.seconds()
       and wanted.min_covered == check.min_covered
@@ -177,7 +176,7 @@ fn check_sweep(
       and result == if any_fails(findings) { 4 } else if outcomes.has(:unknown) { 1 } else { 0 }
   }
 
-  (ground_sites, own_limits) = sites.parse_with_limits(io.read_text(sites_file.path())) catch e {
+  ground_sites = sites.parse(io.read_text(sites_file.path()), :read) catch e {
     return io.report(bad_input, "sweep: the sites: {e}")
   }
 
@@ -187,7 +186,7 @@ fn check_sweep(
 
   requirement = Requirement {
     max_gap: check.max_gap.seconds(),
-    own_limits,
+    own_limits: ground_sites.map(site => site.own_limit),
     min_contact: check.min_contact.seconds(),
     min_covered: check.min_covered,
   }

@@ -15,9 +15,24 @@ pub type Latitude = F64 where -90.0 <= it <= 90.0, "must be from -90 to 90"
 pub type Longitude = F64 where -180.0 <= it <= 360.0, "must be from -180 to 360"
 pub type Elevation = F64 where -90.0 <= it <= 90.0, "must be from -90 to 90"
 
-pub data Site { name: Name, latitude: Latitude, longitude: Longitude, min_elevation: Elevation }
+pub data Site {
+  name: Name,
+  latitude: Latitude,
+  longitude: Longitude,
+  min_elevation: Elevation,
+  own_limit: Limit? = none,  // its max_gap_s, if it has one and that column was read
+}
 
-Site is csv.Csv
+Site is csv.Csv { skip own_limit }
+
+// A limit is read along with its site. Read by itself, a blank row would pass for a blank limit,
+// and the later limits would go to the wrong sites.
+data Row { site: format.Flat<Site>, max_gap_s: Limit? }
+
+Row is csv.Csv
+
+// What to do with the column max_gap_s. To ignore it is to take any cells, and any heading like it.
+pub type LimitColumn = ignored | read
 
 pub data RepeatedName { name: Text }
 
@@ -32,30 +47,21 @@ pub spec fn is_valid_list(sites: [Site]) -> Bool {
 }
 
 // Reads a CSV file that has at least one site, and no name twice.
-pub fn parse(text: Str) -> List<Site> {
+pub fn parse(text: Str, limits: LimitColumn) -> List<Site> {
   claim if succeeds { is_valid_list(result) }
 
-  sites = csv.decode<Site>(text, ',', csv.RecordOptions { trim_cells: true })
+  options = csv.RecordOptions { trim_cells: true, allow_missing: ["max_gap_s"] }
+  sites = match limits {
+    :ignored => csv.decode<Site>(text, ',', options)
+    :read => {
+      check_headings(text)
+      csv.decode<Row>(text, ',', options)
+        .map(row => Site { ..row.site.value, own_limit: row.max_gap_s })
+    }
+  }
+
   check_list(sites)
   sites
-}
-
-// A limit is read along with its site. Read by itself, a blank row would pass for a blank limit,
-// and the later limits would go to the wrong sites.
-data Row { site: format.Flat<Site>, max_gap_s: Limit? }
-
-Row is csv.Csv
-
-// Like `parse`, but also returns each site's own limit, if it has one.
-pub fn parse_with_limits(text: Str) -> (List<Site>, List<Limit?>) {
-  claim if succeeds { is_valid_list(result.0) and result.1.size == result.0.size }
-
-  check_headings(text)
-  options = csv.RecordOptions { trim_cells: true, allow_missing: ["max_gap_s"] }
-  rows = csv.decode<Row>(text, ',', options)
-  sites = rows.map(row => row.site.value)
-  check_list(sites)
-  (sites, rows.map(row => row.max_gap_s))
 }
 
 pub data MisspelledHeading { heading: Text }

@@ -1,12 +1,13 @@
 const header = "name,latitude,longitude,min_elevation\n"
 
 test "columns are found by name, and others are ignored" {
-  expect parse("min_elevation,name,note,longitude,latitude\r\n5,\"Tromsø, N\",x, 18.9 ,69.6\r\n")
+  text = "min_elevation,name,note,longitude,latitude\r\n5,\"Tromsø, N\",x, 18.9 ,69.6\r\n"
+  expect parse(text, :ignored)
     == [Site { name: "Tromsø, N", latitude: 69.6, longitude: 18.9, min_elevation: 5.0 }]
 }
 
-fn problem_with(text: Str) -> Text {
-  _ = parse(text) catch e { return "{e}" }
+fn problem_with(text: Str, limits: LimitColumn = :ignored) -> Text {
+  _ = parse(text, limits) catch e { return "{e}" }
   "none"
 }
 
@@ -24,27 +25,24 @@ test "a list that can't be swept is refused" {
 
 const limits_header = "name,latitude,longitude,min_elevation,max_gap_s\n"
 
+fn limits_in(text: Str) -> List<Limit?> { parse(text, :read).map(site => site.own_limit) }
+
 test "each site has its own limit or none, even after a blank row" {
   text = "{limits_header}a,0,0,0,0\n,,,,\nb,0,0,0, 600 \nc,0,0,0, \nd,0,0,0,7.0\n"
-  (sites, limits) = parse_with_limits(text)
-  expect sites == parse(text) and limits == [0, 600, none, 7]
-  expect parse_with_limits("{header}a,0,0,0\n").1 == [none]
-}
-
-fn problem_with_limits(text: Str) -> Text {
-  _ = parse_with_limits(text) catch e { return "{e}" }
-  "none"
+  expect limits_in(text) == [0, 600, none, 7]
+  expect parse(text, :read).map(site => Site { ..site, own_limit: none }) == parse(text, :ignored)
+  expect limits_in("{header}a,0,0,0\n") == [none]
 }
 
 test "a bad limit is refused, but only where limits are read" {
   text = "{limits_header}a,0,0,0,{each("-1", "1.5", "10m", "none", "9223372036854775808")}\n"
-  expect problem_with_limits(text).starts_with("max_gap_s: must be")
+  expect problem_with(text, :read).starts_with("max_gap_s: must be")
   expect problem_with(text) == "none"
 }
 
 test "reading limits refuses the same lists in the same words" {
   text = each("", "name\n", header) + each("", "a,0,0,0\na,1,1,1\n", " ,0,0,0\n", "a,91,0,0\n")
-  expect problem_with(text) != "none" and problem_with_limits(text) == problem_with(text)
+  expect problem_with(text) != "none" and problem_with(text, :read) == problem_with(text)
 }
 
 // These have no letters. The last two are a no-break space and a zero-width one.
@@ -76,10 +74,10 @@ test "however a limit's heading is spelled, the limit is never dropped" (strokes
   heading = respelled(each("maxgap", "maxgaps", "max_gap_s", "maxgapseconds"), strokes)
   text = file_with(["note", heading])
   if heading.trim() == "max_gap_s" {
-    expect parse_with_limits(text).1 == [600]
+    expect limits_in(text) == [600]
   } else {
-    expect parse_with_limits(text) fails _
-    expect parse_with_limits(file_with([heading, " max_gap_s\t"])).1 == [600]
+    expect parse(text, :read) fails _
+    expect limits_in(file_with([heading, " max_gap_s\t"])) == [600]
   }
 
   expect problem_with(text) == "none"
@@ -87,10 +85,10 @@ test "however a limit's heading is spelled, the limit is never dropped" (strokes
 
 test "any other heading is ignored" (strokes: List<Stroke>) {
   heading = respelled(each("", "maxga", "gapmax", "maximumgap", "amaxgap"), strokes)
-  expect parse_with_limits(file_with([heading, "é max_gap_s"])).1 == [none]
+  expect limits_in(file_with([heading, "é max_gap_s"])) == [none]
 }
 
 test "a misspelled heading is found wherever the header and the column are" {
   start = each("", "\u{feff}", "\n\r\n")
-  expect problem_with_limits("{start}\"max, gap\",{header}5,a,0,0,0\n").contains("max, gap")
+  expect problem_with("{start}\"max, gap\",{header}5,a,0,0,0\n", :read).contains("max, gap")
 }
