@@ -14,7 +14,7 @@ import ./sites { Site }
 import ./verdicts { Requirement, Share, any_fails }
 import ./visibility
 import ./warnings
-import ./windows { Second, Span, Window }
+import ./windows { Second, Span }
 import ./wording { is_report }
 
 // Finds the times when ground sites have no satellite in view.
@@ -238,44 +238,11 @@ fn print_windows(options: VisibilityOptions) -> u8 {
     return io.report(bad_input, "sweep: standard input: {e}")
   }
 
-  print_passes(satellites, site, Span { start, end }) catch e {
+  visibility.print_passes(satellites, site, Span { start, end }) catch e {
     return io.report(output_lost, "sweep: the output is incomplete: {e}")
   }
 
   0
-}
-
-spec fn lines_of(passes: [Window]) -> [u8] {
-  passes.flat_map(pass => "{pass.start} {pass.end}\n".bytes)
-}
-
-fn print_passes(satellites: [orbits.Orbit], site: Site, span: Span) {
-  // Every pass of every satellite is printed, since one that was left out would look like a gap.
-  claim if succeeds {
-    visibility.passes.calls.size == satellites.size
-      and io.printed() == visibility.passes.calls.flat_map(call => lines_of(call.result else []))
-  }
-
-  claim before visibility.passes(orbit, seen_from, during) {
-    visibility.passes.calls.size < satellites.size
-      and identical(orbit, satellites[visibility.passes.calls.size])
-      and identical(seen_from, site)
-      and during == span
-  }
-
-  for done, orbit in satellites {
-    invariant visibility.passes.calls.size == done
-    invariant io.printed()
-      == visibility.passes.calls.flat_map(call => lines_of(call.result else []))
-
-    print_lines(visibility.passes(orbit, site, span))
-  }
-}
-
-fn print_lines(passes: [Window]) {
-  claim if succeeds { io.printed() == lines_of(passes) }
-
-  io.with_stdout(add => for pass in passes { add("{pass.start} {pass.end}\n") })
 }
 
 fn read_action() -> Action {

@@ -1,4 +1,6 @@
-// The built-in calculator: finds the seconds at which a site has a satellite in view.
+// The built-in calculator: finds the seconds at which a site has a satellite in view, and prints
+// them.
+import io
 import vectors { Vec3, vec3 }
 import ./orbits { Orbit, equatorial_radius }
 import ./sites { Site }
@@ -108,4 +110,37 @@ fn steady_seconds(clearance: F64, rate: F64) -> Int {
   seconds = (clearance.abs() / rate).floor().to_int()
     else panic("an orbit has a limited size, and a speed above 0")
   max(seconds, 1)
+}
+
+spec fn lines_of(found: [Window]) -> [u8] {
+  found.flat_map(pass => "{pass.start} {pass.end}\n".bytes)
+}
+
+// Prints a line for each pass, a satellite at a time.
+pub fn print_passes(satellites: [Orbit], site: Site, span: Span) {
+  // Every pass of every satellite is printed, since one that was left out would look like a gap.
+  claim if succeeds {
+    passes.calls.size == satellites.size
+      and io.printed() == passes.calls.flat_map(call => lines_of(call.result else []))
+  }
+
+  claim before passes(orbit, seen_from, during) {
+    passes.calls.size < satellites.size
+      and identical(orbit, satellites[passes.calls.size])
+      and identical(seen_from, site)
+      and during == span
+  }
+
+  for done, orbit in satellites {
+    invariant passes.calls.size == done
+    invariant io.printed() == passes.calls.flat_map(call => lines_of(call.result else []))
+
+    print_lines(passes(orbit, site, span))
+  }
+}
+
+fn print_lines(found: [Window]) {
+  claim if succeeds { io.printed() == lines_of(found) }
+
+  io.with_stdout(add => for pass in found { add("{pass.start} {pass.end}\n") })
 }
