@@ -7,11 +7,13 @@ import ./answers { MaxWindows }
 import ./check_report
 import ./check_table
 import ./check_wording { report_text, table_text }
+import ./coverage { Outcome }
+import ./epochs { FarEpochs }
 import ./orbits
 import ./report
 import ./runner { Plan }
 import ./sites { Site }
-import ./verdicts { Requirement, Share, any_fails }
+import ./verdicts { Findings, Requirement, Share, any_fails }
 import ./visibility
 import ./warnings
 import ./windows { Second, Span }
@@ -79,61 +81,34 @@ spec fn follows(plan: Plan, options: RunOptions) -> Bool {
     and plan.max_windows == options.max_windows
 }
 
-fn run_sweep(sites_file: cli.File, elements_file: cli.File, options: RunOptions) -> u8 {
-  // The sweep is of the sites, the elements, the span and the limits that the operator gave.
-  claim before runner.run(plan) {
-    last io.read_text(sites_path, _) returned text
-      and sites_path == sites_file.path()
-      and last sites.parse(text, :ignored) returned listed
-      and identical(plan.sites, listed)
-      and last io.read(elements_path, _) returned elements
-      and elements_path == elements_file.path()
-      and plan.elements == elements
-      and follows(plan, options)
-  }
-
-  // All that's printed is the report of that sweep, once.
-  claim before io.write_stdout(text) {
-    last runner.run(plan) returned outcomes and is_report(text, plan.sites, outcomes, plan.span)
-  }
-
-  claim io.write_stdout.calls.size <= 1
-  claim never uses Stdout except [io.write_stdout]
-
-  // A script that goes by the exit code never takes an unknown site or a lost report for success.
-  claim (result is 0 | 1) == (io.write_stdout returned _)
-  claim if result is 0 | 1 {
-    last runner.run returned outcomes and (result == 1) == outcomes.has(:unknown)
-  }
-
-  ground_sites = sites.parse(io.read_text(sites_file.path()), :ignored) catch e {
-    return io.report(bad_input, "sweep: the sites: {e}")
-  }
-
-  elements = read_elements(elements_file, options) catch e {
-    return io.report(bad_input, "sweep: the elements: {e}")
-  }
-
-  plan = plan_for(ground_sites, elements, options)
-  outcomes = runner.run(plan)
-  io.write_stdout(report.render(plan.sites, outcomes, plan.span)) catch e {
-    return io.report(output_lost, "sweep: the output is incomplete: {e}")
-  }
-
-  if outcomes.has(:unknown) { some_sites_unknown } else { 0 }
+spec fn is_as_asked(wanted: Requirement, all_sites: [Site], check: CheckOptions) -> Bool {
+  wanted.own_limits == all_sites.map(site => site.own_limit)
+    and wanted.max_gap == check.max_gap.seconds()
+    and wanted.min_contact == check.min_contact.seconds()
+    and wanted.min_covered == check.min_covered
 }
 
-fn check_sweep(
+spec fn check_text(plan: Plan, findings: Findings, check: CheckOptions) -> [u8] {
+  if check.csv {
+    table_text(plan.sites, findings)
+  } else {
+    report_text(plan.sites, findings, plan.span)
+  }
+}
+
+// Carries out `run`, or `check` if there are options for that, and returns the exit code.
+fn sweep(
   sites_file: cli.File,
   elements_file: cli.File,
   options: RunOptions,
-  check: CheckOptions,
+  check: CheckOptions?,
 ) -> u8 {
   // The sweep is of the sites, the elements, the span and the limits that the operator gave.
   claim before runner.run(plan) {
     last io.read_text(sites_path, _) returned text
       and sites_path == sites_file.path()
-      and last sites.parse(text, :read) returned listed
+      and last sites.parse(text, limits) returned listed
+      and (limits is :read) == (check is not none)
       and identical(plan.sites, listed)
       and last io.read(elements_path, _) returned elements
       and elements_path == elements_file.path()
@@ -146,22 +121,18 @@ fn check_sweep(
     last runner.run(plan) returned outcomes
       and judged == outcomes
       and span == plan.span
-      and wanted.own_limits == plan.sites.map(site => site.own_limit)
-      and wanted.max_gap == check.max_gap.seconds()
-      and wanted.min_contact == check.min_contact.seconds()
-      and wanted.min_covered == check.min_covered
+      and check is some(asked)
+      and is_as_asked(wanted, plan.sites, asked)
   }
 
-  // All that's printed is the report or the table of those findings, once.
+  // All that's printed is the report of that sweep, or the report or table of its findings, once.
   claim before io.write_stdout(text) {
-    last runner.run(plan) returned _
-      and last verdicts.judge returned findings
-      and text
-        == if check.csv {
-          table_text(plan.sites, findings)
-        } else {
-          report_text(plan.sites, findings, plan.span)
-        }
+    last runner.run(plan) returned outcomes
+      and if check is some(asked) {
+        last verdicts.judge returned findings and text == check_text(plan, findings, asked)
+      } else {
+        is_report(text, plan.sites, outcomes, plan.span)
+      }
   }
 
   claim io.write_stdout.calls.size <= 1
@@ -171,41 +142,45 @@ fn check_sweep(
   // success.
   claim (result is 0 | 1 | 4) == (io.write_stdout returned _)
   claim if result is 0 | 1 | 4 {
+    has_failure =
+      check is not none and last verdicts.judge returned findings and any_fails(findings)
     last runner.run returned outcomes
-      and last verdicts.judge returned findings
-      and result == if any_fails(findings) { 4 } else if outcomes.has(:unknown) { 1 } else { 0 }
+      and result == if has_failure { 4 } else if outcomes.has(:unknown) { 1 } else { 0 }
   }
 
-  ground_sites = sites.parse(io.read_text(sites_file.path()), :read) catch e {
+  limits: sites.LimitColumn = if check is none { :ignored } else { :read }
+  ground_sites = sites.parse(io.read_text(sites_file.path()), limits) catch e {
     return io.report(bad_input, "sweep: the sites: {e}")
   }
 
-  elements = read_elements(elements_file, options) catch e {
+  (elements, far_epochs) = read_elements(elements_file, options) catch e {
     return io.report(bad_input, "sweep: the elements: {e}")
   }
 
-  requirement = Requirement {
-    max_gap: check.max_gap.seconds(),
-    own_limits: ground_sites.map(site => site.own_limit),
-    min_contact: check.min_contact.seconds(),
-    min_covered: check.min_covered,
-  }
+  if far_epochs is some(far) { warnings.log_far_epochs(far) }
 
   plan = plan_for(ground_sites, elements, options)
   outcomes = runner.run(plan)
-  findings = verdicts.judge(outcomes, plan.span, requirement)
-  output = if check.csv {
-    check_table.render(plan.sites, findings)
+  output = if check is some(asked) {
+    check_output(plan, outcomes, asked)
   } else {
-    check_report.render(plan.sites, findings, plan.span)
+    Output { text: report.render(plan.sites, outcomes, plan.span) }
   }
 
-  io.write_stdout(output) catch e {
-    return io.report(output_lost, "sweep: the output is incomplete: {e}")
-  }
+  io.write_stdout(output.text) catch e { return report_lost_output(e) }
 
-  if findings.has_failure() { return some_verdict_fails }
+  if output.has_failure { return some_verdict_fails }
   if outcomes.has(:unknown) { some_sites_unknown } else { 0 }
+}
+
+// Returns the file, and any of its epochs that are far from the span. A mistake that would crash
+// every built-in calculator fails here, before any starts. An operator's own calculator may read
+// any format, so its file isn't looked into.
+fn read_elements(file: cli.File, options: RunOptions) -> (List<u8>, FarEpochs?) {
+  elements = io.read(file.path())
+  if options.calculator is not none { return (elements, none) }
+  satellites = orbits.parse(elements.utf8_lossy())
+  (elements, epochs.far_from(satellites.map(orbit => orbit.epoch), options.span()))
 }
 
 fn plan_for(take ground_sites: List<Site>, take elements: List<u8>, options: RunOptions) -> Plan {
@@ -220,15 +195,29 @@ fn plan_for(take ground_sites: List<Site>, take elements: List<u8>, options: Run
   }
 }
 
-// A mistake that would crash every built-in calculator is reported once, before any starts. An
-// operator's own calculator may read any format.
-fn read_elements(file: cli.File, options: RunOptions) -> List<u8> {
-  elements = io.read(file.path())
-  if options.calculator is none {
-    warnings.log_far_epochs(orbits.parse(elements.utf8_lossy()), options.span())
+// What a command prints, and whether any verdict in it is `fails`.
+data Output { text: Text, has_failure: Bool = false }
+
+fn check_output(plan: Plan, outcomes: [Outcome], check: CheckOptions) -> Output {
+  requirement = Requirement {
+    max_gap: check.max_gap.seconds(),
+    own_limits: plan.sites.map(site => site.own_limit),
+    min_contact: check.min_contact.seconds(),
+    min_covered: check.min_covered,
   }
 
-  elements
+  findings = verdicts.judge(outcomes, plan.span, requirement)
+  text = if check.csv {
+    check_table.render(plan.sites, findings)
+  } else {
+    check_report.render(plan.sites, findings, plan.span)
+  }
+
+  Output { text, has_failure: findings.has_failure() }
+}
+
+fn report_lost_output(problem: io.Error) -> u8 {
+  io.report(output_lost, "sweep: the output is incomplete: {problem}")
 }
 
 fn print_windows(options: VisibilityOptions) -> u8 {
@@ -239,7 +228,7 @@ fn print_windows(options: VisibilityOptions) -> u8 {
   }
 
   visibility.print_passes(satellites, site, Span { start, end }) catch e {
-    return io.report(output_lost, "sweep: the output is incomplete: {e}")
+    return report_lost_output(e)
   }
 
   0
@@ -261,9 +250,9 @@ fn read_action() -> Action {
 fn main() -> u8 {
   action = read_action() catch e { return cli.report(e) }
   match action {
-    :run(sites_file, elements_file, options) => run_sweep(sites_file, elements_file, options)
+    :run(sites_file, elements_file, options) => sweep(sites_file, elements_file, options, none)
     :check(sites_file, elements_file, options, check) =>
-      check_sweep(sites_file, elements_file, options, check)
+      sweep(sites_file, elements_file, options, check)
     :visibility(options) => print_windows(options)
   }
 }

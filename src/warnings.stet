@@ -2,15 +2,11 @@
 import exec
 import logging
 import ./answers { Answer, Finished }
-import ./epochs
+import ./epochs { FarEpochs }
 import ./layout
-import ./orbits { Orbit }
 import ./sites { Site }
-import ./windows { Span }
 
-// Logs one line if any satellite's epoch is more than 30 days from the span.
-pub fn log_far_epochs(satellites: [Orbit], span: Span) {
-  far = epochs.far_from(satellites.map(orbit => orbit.epoch), span) else return
+pub fn log_far_epochs(far: FarEpochs) {
   logging.warn("epoch more than 30 days from the span", [
     ("satellites", "{far.count}"),
     ("farthest", "{layout.utc(far.farthest)}"),
