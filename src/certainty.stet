@@ -1,7 +1,7 @@
 // Proves that a verdict is only given when it's certain, and always is then. Nothing here is run.
 import ./coverage { Outcome, is_usable, seconds_add_up, sees_a_satellite }
 import ./verdicts { Finding, due_verdict, is_of_contacts }
-import ./windows { Span, Window, covers, is_merged, seconds_covered, stretch_is_in_one }
+import ./windows { Span, Window, covers, long_one_stays, no_fewer_seconds, none_if_uncovered }
 
 // Whether `actual` is what the sites might really have seen, given what was reported.
 spec fn is_filled_in(actual: [Outcome], reported: [Outcome]) -> Bool {
@@ -84,36 +84,4 @@ spec fn unknown_sites_see(
       every second in span.start..span.end { sees_a_satellite(site, second) == always }
     }
   }
-}
-
-proof fn none_if_uncovered(merged: [Window], span: Span) {
-  require is_merged(merged, span),
-    every second in span.start..span.end { not covers(merged, second) }
-  claim merged.is_empty()
-
-  if merged.first() is some(first) { prove covers(merged, first.start) }
-}
-
-// If `outer` has every second of `inner`, then it has a window that's as long as any of those.
-pub proof fn long_one_stays(inner: [Window], outer: [Window], span: Span, limit: Int) {
-  require is_merged(inner, span), is_merged(outer, span)
-  require every second in span.start..span.end {
-    if covers(inner, second) { covers(outer, second) }
-  }
-
-  claim if any window in inner { window.end - window.start > limit } {
-    any window in outer { window.end - window.start > limit }
-  }
-
-  if inner.first_where(window => window.end - window.start > limit) is some(long) {
-    stretch_is_in_one(outer, span, long.start, long.end)
-  }
-}
-
-pub proof fn no_fewer_seconds(inner: [Window], outer: [Window], from: Int, to: Int) {
-  require every second in from..to {
-    if covers(inner, second) { covers(outer, second) }
-  }
-
-  claim seconds_covered(inner, from, to) <= seconds_covered(outer, from, to)
 }

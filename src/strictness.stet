@@ -1,9 +1,8 @@
 // Proves what asking for a share can do to a verdict, and what it can't. Nothing here is run.
-import ./certainty { long_one_stays, no_fewer_seconds }
 import ./check_wording { short_row }
 import ./coverage { Outcome, seconds_add_up }
 import ./verdicts { Finding, Verdict, due_verdict, is_of_contacts, over_limit }
-import ./windows { Span, seconds_covered }
+import ./windows { Span, long_one_stays, no_fewer_seconds, seconds_covered }
 
 // With a share of 0, only the limit decides a verdict, and the report has no row for the share.
 pub proof fn no_share_changes_nothing(finding: Finding) {

@@ -99,9 +99,43 @@ pub proof fn stretch_is_in_one(merged: [Window], span: Span, from: Int, to: Int)
   }
 }
 
+// Merged windows aren't empty, so if they cover no second, there are none.
+pub proof fn none_if_uncovered(merged: [Window], span: Span) {
+  require is_merged(merged, span),
+    every second in span.start..span.end { not covers(merged, second) }
+  claim merged.is_empty()
+
+  if merged.first() is some(first) { prove covers(merged, first.start) }
+}
+
+// If `outer` has every second of `inner`, then it has a window that's as long as any of those.
+pub proof fn long_one_stays(inner: [Window], outer: [Window], span: Span, limit: Int) {
+  require is_merged(inner, span), is_merged(outer, span)
+  require every second in span.start..span.end {
+    if covers(inner, second) { covers(outer, second) }
+  }
+
+  claim if any window in inner { window.end - window.start > limit } {
+    any window in outer { window.end - window.start > limit }
+  }
+
+  if inner.first_where(window => window.end - window.start > limit) is some(long) {
+    stretch_is_in_one(outer, span, long.start, long.end)
+  }
+}
+
 // How many of the seconds from `from` up to `to` are in a window, counting one at a time.
 pub spec fn seconds_covered(windows: [Window], from: Int, to: Int) -> Int {
   range_list(from, to).count(second => covers(windows, second))
+}
+
+// If `outer` has every second of `inner`, then it has at least as many.
+pub proof fn no_fewer_seconds(inner: [Window], outer: [Window], from: Int, to: Int) {
+  require every second in from..to {
+    if covers(inner, second) { covers(outer, second) }
+  }
+
+  claim seconds_covered(inner, from, to) <= seconds_covered(outer, from, to)
 }
 
 // Adds up the lengths of merged windows.
