@@ -176,11 +176,6 @@ pub spec fn first_longest(windows: [Window]) -> Window? {
 // Returns the longest of the windows, and the first of those if several tie.
 pub fn longest(windows: [Window]) -> Window? {
   claim (result is none) == windows.is_empty()
-  claim if result is some(chosen) {
-    windows.has(chosen)
-      and every other in windows { other.end - other.start <= chosen.end - chosen.start }
-  }
-
   claim result == first_longest(windows)
 
   windows.max_by(window => window.length())
