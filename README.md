@@ -223,19 +223,19 @@ cases in the tests take 12 steps.
 
 ## What's only tested
 - The orbits and elevations. The speed limit and the rate above are tried on generated orbits, sites
-  and years from the whole range that's allowed. test/model.py compares a whole report with a
+  and years from the whole range that's allowed. test/orbit_model.py compares a whole report with a
   separate model of the same physics, but nothing is compared with real tracking data.
 - Reading the options and the CSV files, with the refusals of repeated options and misspelled headings.
 - A calculator's arguments and their use by the built-in one, and that its input arrives.
-- test/check_model.py compares `check`, from its options and files to its output and log, with a
+- test/verdict_model.py compares `check`, from its options and files to its output and log, with a
   second-by-second model and with `run`.
-- Timing and killing the calculators, `--jobs`, and the log. test/run.sh uses real calculators that
-  crash, hang, flood and try to escape, and test/helpers.py ones that leave a process behind.
-  test/crowded.py runs healthy and slow ones beside floods of several kinds.
+- Timing and killing the calculators, `--jobs`, and the log. test/real_processes.sh uses real calculators that
+  crash, hang, flood and try to escape, and test/leftover_processes.py ones that leave a process behind.
+  test/flood_timing.py runs healthy and slow ones beside floods of several kinds.
   src/main.tests runs a sweep under simulated faults.
 - That a site can be known though its calculator prints `--max-windows` lines or more, if they merge
   into few enough windows as they arrive.
 - How a time is spelled. The proof of the report takes that from Stet's `time`, less the ".000".
-- Memory in bytes. test/flood.py keeps three endless floods under 300 MB. The report is built in
+- Memory in bytes. test/flood_memory.py keeps three endless floods under 300 MB. The report is built in
   memory, at about 125 bytes a gap, so 1,000 sites with 26,000 gaps each take over 3 GB. `check`
   takes 2 GB for those even if it lists none. Nothing limits the memory that a calculator uses itself.
