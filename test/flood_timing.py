@@ -2,11 +2,11 @@
 """Checks that calculators which flood don't use up the time limits of others."""
 import glob
 import os
-import subprocess
-import time
+
+from harness import FIRST_YEAR, sweep, unknown, warnings, write_calculator
 
 # The site's name says how this calculator behaves.
-CALCULATOR = """#!/bin/bash
+write_calculator("""#!/bin/bash
 case ${1#--site=} in
   good)   paste -d' ' <(seq 0 31535999) <(seq 1 31536000) ;;
   flood*) yes '0 60' ;;
@@ -31,11 +31,8 @@ case ${1#--site=} in
      until [[ -e prints.done && -e complains.done && -e reads.done ]]; do sleep 0.2; done
      kill $!; exit 1 ;;
 esac
-"""
+""")
 
-with open("calculator", "w") as file:
-    file.write(CALCULATOR)
-os.chmod("calculator", 0o755)
 with open("scattered", "w") as file:
     file.writelines(f"{n * 7919 % 100_000 * 2} {n * 7919 % 100_000 * 2 + 1}\n" for n in range(100_000))
 with open("large", "wb") as file:
@@ -44,35 +41,23 @@ with open("small", "w") as file:
     file.write("elements\n")
 
 
-def sweep(sites, limit, elements="/dev/null"):
-    """Runs all the sites at once. Returns the report's summaries, the log and the seconds taken."""
-    with open("sites.csv", "w") as file:
-        file.write("name,latitude,longitude,min_elevation\n")
-        file.writelines(f"{site},0,0,0\n" for site in sites)
-    command = [os.environ["PROGRAM"], "run", "sites.csv", elements, "--calculator=./calculator"]
-    command += ["--start=1970-01-01T00:00:00Z", "--end=1971-01-01T00:00:00Z"]
-    command += [f"--jobs={len(sites)}", f"--timeout={limit}s"]
-    began = time.monotonic()
-    done = subprocess.run(command, capture_output=True, text=True)
-    assert done.returncode == 1, done
-    summaries = [section.partition("\n")[0] for section in done.stdout.split("\n\n")[1:]]
-    return summaries, sorted(done.stderr.splitlines()), time.monotonic() - began
-
-
-def unknown(sites):
-    return [f"Site {site}: unknown for the whole span" for site in sites]
+def run_at_once(sites, limit, elements="/dev/null"):
+    """Runs all the sites at once, of which some have to end up unknown."""
+    options = [f"--jobs={len(sites)}", f"--timeout={limit}s"]
+    done = sweep("run", sites, FIRST_YEAR, *options, elements=elements)
+    assert done.code == 1, done
+    return done
 
 
 def killed(sites):
-    problem = 'calculator="killed at its time limit"'
-    return sorted(f'warn: site marked unknown site="{site}" {problem}' for site in sites)
+    return warnings(sites, "killed at its time limit")
 
 
 # Whatever a flood prints, and whichever stream a healthy calculator needs, its site is known.
 healthy = ["prints", "complains", "reads"]
 for kind in ["repeats", "blanks", "scatters", "rants"]:
     floods = [f"{kind}{n}" for n in range(16)]
-    summaries, log, _ = sweep(floods[:8] + healthy + floods[8:], 3, "large")
+    summaries = run_at_once(floods[:8] + healthy + floods[8:], 3, "large").summaries
     assert summaries[8:11] == [f"Site {site}: no gaps" for site in healthy], (kind, summaries[8:11])
     assert summaries[:8] + summaries[11:-1] == unknown(floods), summaries
     for path in glob.glob("*.done"):
@@ -81,17 +66,17 @@ for kind in ["repeats", "blanks", "scatters", "rants"]:
 # Floods don't save a calculator that's slow by itself, and all take about as long as one at a time.
 floods = ["flood1", "flood2", "flood3", "flood4"]
 for elements, slow in [("small", ["sleeps", "trickles"]), ("large", ["hangs"])]:
-    summaries, log, seconds = sweep(slow + floods, 1, elements)
-    assert (summaries[:-1], log) == (unknown(slow + floods), killed(slow + floods)), (summaries, log)
-    assert seconds < len(slow + floods) + 3, seconds
+    done = run_at_once(slow + floods, 1, elements)
+    assert (done.summaries[:-1], done.log) == (unknown(slow + floods), killed(slow + floods)), done
+    assert done.seconds < len(slow + floods) + 3, done.seconds
 
 # A flood that runs alone is killed at its limit.
-summaries, log, seconds = sweep(["flood"], 2)
-assert log == killed(["flood"]) and 2 <= seconds < 3.5, (log, seconds)
+done = run_at_once(["flood"], 2)
+assert done.log == killed(["flood"]) and 2 <= done.seconds < 3.5, done
 
 # One job at a time, this would take a little over three limits.
 floods = ["flood1", "flood2", "flood3"]
-summaries, log, seconds = sweep(["good", *floods], 10)
-assert summaries == ["Site good: no gaps", *unknown(floods), "Constellation: no gaps"], summaries
-assert log == killed(floods), log
-assert seconds < 45, seconds
+done = run_at_once(["good", *floods], 10)
+assert done.summaries == ["Site good: no gaps", *unknown(floods), "Constellation: no gaps"], done
+assert done.log == killed(floods), done.log
+assert done.seconds < 45, done.seconds

@@ -6,10 +6,11 @@ either printed then counts. No helper outlives the sweep.
 """
 import itertools
 import os
-import subprocess
+
+from harness import FIRST_MINUTE, sweep, write_calculator
 
 # The site's name says how this calculator behaves.
-CALCULATOR = """#!/bin/sh
+write_calculator("""#!/bin/sh
 set -- ${1#--site=}
 code=$1 stays=$2 session=$3 holds=$4 input=$5
 if [ $input = reads ]; then cat > /dev/null; fi
@@ -22,11 +23,8 @@ esac
 $session sh -c "sleep $stays; echo 20 30" &
 echo $! >> helpers
 exit $code
-"""
+""")
 
-with open("calculator", "w") as file:
-    file.write(CALCULATOR)
-os.chmod("calculator", 0o755)
 with open("large", "wb") as file:
     file.write(bytes(300_000))  # This is more than a pipe holds.
 
@@ -39,9 +37,6 @@ cases = list(
         ["reads", "ignores"],
     )
 )
-with open("sites.csv", "w") as file:
-    file.write("name,latitude,longitude,min_elevation\n")
-    file.writelines(f"{' '.join(case)},0,0,0\n" for case in cases)
 
 
 def expected(code, stays, _session, holds, _input):
@@ -50,13 +45,11 @@ def expected(code, stays, _session, holds, _input):
     return f"1 gap, {30 if holds in ('both', 'output') else 40} s in all"
 
 
-command = [os.environ["PROGRAM"], "run", "sites.csv", "large", "--calculator=./calculator"]
-command += ["--start=1970-01-01T00:00:00Z", "--end=1970-01-01T00:01:00Z", "--jobs=16"]
-done = subprocess.run(command, capture_output=True, text=True)
-summaries = {line for line in done.stdout.splitlines() if line.startswith("Site")}
-missing = {f"Site {' '.join(case)}: {expected(*case)}" for case in cases} - summaries
+sites = [" ".join(case) for case in cases]
+done = sweep("run", sites, FIRST_MINUTE, "--jobs=16", elements="large")
+missing = {f"Site {' '.join(case)}: {expected(*case)}" for case in cases} - set(done.summaries)
 assert not missing, f"{len(missing)} of {len(cases)} sites are wrong: expected {sorted(missing)}"
-assert done.returncode == 1, done.returncode
+assert done.code == 1, done.code
 
 with open("helpers") as file:
     helpers = file.read().split()

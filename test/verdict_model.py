@@ -9,13 +9,13 @@ import subprocess
 from datetime import datetime, timezone
 from decimal import Decimal
 
+from harness import write_calculator
+
 START, END = 100, 160
 SPAN = range(START, END)
 
 # Each site's calculator is a script that's named after the site.
-with open("calculator", "w") as file:
-    file.write('#!/bin/sh\n. "./${1#--site=}.sh"\n')
-os.chmod("calculator", 0o755)
+write_calculator('#!/bin/sh\n. "./${1#--site=}.sh"\n')
 
 
 def stamp(second):
