@@ -1,8 +1,13 @@
 # Site Coverage Sweep
 
-Finds the times when ground sites have no satellite in view. It runs a visibility calculator for
-each site as a child process with a time limit, merges the windows that each one prints, and reports
-the gaps, or checks them against a limit. It runs on Linux.
+This program tells the planners of a small satellite constellation when their ground sites have no
+satellite in view. You give it a list of sites, a file of orbital elements and a span of time. It
+runs a visibility calculator for each site, and then lists the gaps in coverage, or checks them
+against a limit. It has a calculator of its own, and it runs on Linux.
+
+## Finding the gaps
+From the top of this project, build the program and run it on the example's two sites and four
+satellites:
 
     stet build
     tmp/main run examples/sites.csv examples/elements.csv \
@@ -34,21 +39,30 @@ A site whose calculator is killed or crashes is logged on standard error, and is
 whole span. It may have seen a satellite at any time, so whatever the other sites don't cover is then
 listed as unknown for the constellation, and not as a gap.
 
-The sweep reads its calculators in turn. Time that one spends waiting while the others are read
-doesn't count toward its limit, so a calculator that floods harms other sites no more than one that
-only uses the CPU. Calculators that flood or hang are still killed, but the sweep may then take about
-as long as with `--jobs 1`. One that runs alone is killed at its limit.
+`--start` and `--end` are required, and these options aren't:
 
 | Option | What it sets |
 |-|-|
-| `--timeout 5m` | The time limit for each calculator, which is 1m by default. It runs on while the sweep is suspended |
-| `--jobs 8` | How many run at once, which is one for each CPU by default |
-| `--max-windows 5000000` | How many separate windows a site may have before it's unknown, which is 1,000,000 by default |
+| `--timeout 5m` | The time limit for each calculator, which is 1m by default |
+| `--jobs 8` | How many calculators run at once, which is one for each CPU by default |
+| `--max-windows 5000000` | How many separate windows of visibility a site may have before it's unknown, so that one calculator can't use up the memory. It's 1,000,000 by default |
 | `--calculator ./mine` | A calculator of your own |
 
 The exit code is 0 if every site is known, even with gaps, 1 if any site is unknown, 2 for a bad
 option or file, and 3 if the report couldn't be written. Every command refuses an option that's given
 twice, even with the same value.
+
+## The input files
+Both files are CSV with a header, like those in examples/. Angles are in degrees, and other columns
+are ignored.
+- **The sites file** needs the columns `name`, `latitude` (north), `longitude` (east) and
+  `min_elevation`.
+- **The elements file** needs `epoch`, `semi_major_axis_km`, `eccentricity`, `inclination`, `raan`,
+  `arg_of_perigee` and `mean_anomaly`. These are mean elements, for the equator and equinox of date.
+
+The built-in calculator is for planning. It follows Kepler orbits with the drift from the Earth's
+flattening (J2), and leaves out drag, the Sun and Moon, refraction, terrain and a site's height. On
+four cores, 48 satellites over 50 sites for a year take about a minute and 300 MB.
 
 ## Checking against a limit
 `check` takes the files and options of `run`, and says whether each site and the constellation keep
@@ -99,143 +113,137 @@ would reach it. With just `--max-gap 20m --min-covered 30`, the example has:
     Site Fairbanks: fails, limit 1,200 s, 23.66% covered, longest gap 1,085 s
       short    of 30.00% by 152 s
 
+A site can have its own limit, in whole seconds, in a column `max_gap_s` of the sites file. A blank
+cell leaves it with `--max-gap`. If there's no such column, `check` refuses any heading that begins
+with "maxgap", ignoring case and everything but its letters, such as `Max_Gap_S` or `max gap (min)`.
+That can't catch other spellings, such as `mx_gap_s` or `limit`, a misspelled column beside a real
+`max_gap_s`, or limits that are in minutes. `run` ignores all of these columns, whatever they hold.
+
 The exit code is 4 if any verdict is `fails`, else 1 if any site is unknown, else 0. Codes 2 and 3 are
 as in `run`, and come first.
 
-## The input files
-Both are CSV with a header, as in examples/. Angles are in degrees, and other columns are ignored.
-- **Sites:** `name`, `latitude` (north), `longitude` (east) and `min_elevation`. `check` also
-  reads `max_gap_s`, if it's there: a site's own limit in whole seconds, or blank for `--max-gap`.
-  If it isn't there, `check` refuses any heading that begins with "maxgap", ignoring case and
-  everything but its letters, such as `Max_Gap_S` or `max gap (min)`. That can't catch other
-  spellings, such as `mx_gap_s` or `limit`, a misspelled column beside a real `max_gap_s`, or limits
-  that are in minutes.
-- **Elements:** `epoch`, `semi_major_axis_km`, `eccentricity`, `inclination`, `raan`,
-  `arg_of_perigee` and `mean_anomaly`. These are mean elements, for the equator and equinox of date.
-
-Without `--calculator`, if any epoch is more than 30 days before the span's start or after its end,
-`run` and `check` log one line, with how many satellites are that far off, and the farthest epoch, or
-the first of those that tie:
-
-    warn: epoch more than 30 days from the span satellites=4 farthest="2026-01-07T00:00:00Z"
-
-That changes neither the output nor the exit code, since old elements may be meant. It can't catch a
-wrong epoch that's inside the span or within 30 days of it, the same wrong year in both the span and
-the epochs, or any epoch that goes to a calculator of your own.
-
-The built-in calculator is for planning. It follows Kepler orbits with the drift from the Earth's
-flattening (J2), and leaves out drag, the Sun and Moon, refraction, terrain and a site's height. On
-four cores, 48 satellites over 50 sites for a year take about a minute and 300 MB.
-
 ## A calculator of your own
-It gets the same arguments as the built-in one, and the elements file on standard input, unchanged
-and in any format:
+A calculator that you name with `--calculator` gets the same arguments as the built-in one. It gets
+the elements file on standard input, unchanged and in any format. This runs the built-in one by hand:
 
     tmp/main visibility --site=Svalbard --latitude=78.23 --longitude=15.39 --min-elevation=5 \
       --start=1799290800 --end=1799293200 < examples/elements.csv
 
-It prints one `START END` line for each window, in whole seconds since 1970, and exits with 0. The
-windows may be in any order, overlap, and reach outside the span. If it starts other processes, it
-has to fail when one of them does, since the sweep sees only its own exit code. Any that it doesn't
-wait for have 2 s by the clock to end, and floods at other sites can use that up.
+A calculator prints one `START END` line for each window in which a satellite is in view, in whole
+seconds since 1970, and exits with 0. The windows may be in any order, overlap, and reach outside the
+span.
 
-If a known site's calculator printed a window that isn't empty, but none that has a second in the
-span, it may be printing milliseconds, or counting from the span's start. So `run` and `check` log:
+If it starts helper processes, it has to fail when one of them does. The sweep sees only its own exit
+code, so the windows that a crashed helper didn't print would count as gaps. Helpers that it doesn't
+wait for have 2 s by the clock to end.
+
+A calculator that floods the sweep with output harms other sites no more than one that only uses the
+CPU, except that it can use up their helpers' 2 s. That's because the sweep reads its calculators in
+turn, and the time that one spends waiting while the others are read doesn't count toward its limit.
+Calculators that flood or hang are still killed, but the sweep may then take about as long as with
+`--jobs 1`. One that runs alone is killed at its limit.
+
+## Warnings
+`run` and `check` warn of two likely mistakes. Neither warning changes the output or the exit code.
+
+**The elements may be too old, or have a mistyped year.** Without `--calculator`, one line is logged
+if any epoch is more than 30 days before the span's start or after its end. It says how many
+satellites are that far off, and gives the farthest epoch, or the first of those that tie:
+
+    warn: epoch more than 30 days from the span satellites=4 farthest="2026-01-07T00:00:00Z"
+
+It's only a warning because old elements may be meant. It can't catch a wrong epoch that's inside the
+span or within 30 days of it, the same wrong year in both the span and the epochs, or any epoch that
+goes to a calculator of your own.
+
+**A calculator may be printing milliseconds, or counting from the span's start.** A known site is
+logged if its calculator printed a window that isn't empty, but none that has a second in the span:
 
     warn: every window is outside the span site="Svalbard"
 
-That changes neither the output nor the exit code, since a stored list of passes can rightly miss a
-short span. Windows that `--min-contact` drops still count as inside. It can't catch wrong times if
-even one second of them lands in the span, as with the wrong time zone over a long span, or a
-calculator that prints nothing, or only empty windows.
+It's only a warning because a stored list of passes can rightly miss a short span. Windows that
+`--min-contact` drops still count as inside. It can't catch wrong times if even one second of them
+lands in the span, as with the wrong time zone over a long span, or a calculator that prints nothing,
+or only empty windows.
+
+NOTES.md has the finer rules, and the program's limits on time and memory.
 
 ## What's proved
-**From what the calculators print to the report,** for any output, split into any chunks, and with
-the calculators taking turns in any order:
-- The sweep is planned with the sites, elements, span, time limit and window limit that were read.
-  There's at least one site, and no two have the same name. That the right program is then run, and
-  gets the site's coordinates, the span and the elements, is only tested.
-- Each site's outcome comes from the output and the ending of the calculator started for that site.
-- A site isn't given up for lack of files or processes to start its calculator while others run.
-- A site is known only if its calculator ended cleanly, and printed nothing but windows and blank
-  lines, of at most 1,024 bytes each. To end cleanly is to exit with 0 in time, with all output read
-  and no process left running. If it did all that, in fewer lines than `--max-windows`, the site is
-  always known.
-- A known site is covered in exactly the seconds of the span that its calculator's lines show, so no
-  line is dropped.
-- The sites that are picked for the "outside the span" warning are exactly those of its rule. Writing
-  their lines is only tested.
-- Apart from its time limit, a calculator is stopped only if it has printed a bad line, or more lines
-  than `--max-windows`.
-- Giving time back never makes a calculator's deadline earlier, and none is given for a round of
-  reading in which only it had anything to report. Setting that deadline, and that enough is given
-  back, are only tested.
-- Merged windows are sorted and disjoint, and those that touch are joined. Covered time, gaps and
-  unknown time cover the span exactly, with no overlap.
-- A known site's gaps are exactly the seconds that its windows leave out. An unknown site is unknown
-  for the whole span, and has no gaps.
-- The constellation's gaps are exactly the seconds when every site is known to see nothing.
-- `run`'s report lists just those gaps and that unknown time, under the right site, with their true
-  lengths, counts and totals. It names the longest gap, and the first if several tie.
-  src/wording.stet gives its text, byte for byte.
-- `run` exits with 0 or 1 only when its report was written, and then with 1 just when a site is
-  unknown.
-- However much a calculator prints, the sweep keeps at most twice `--max-windows` of its windows plus
-  one, 1,024 bytes of an unfinished line, and 500 bytes of its errors. A merge briefly takes more.
+These hold for every sweep that finishes, whatever its calculators print, and in whatever order. The
+proofs trust what Stet's library reports of each calculator's output and of how it ended.
 
-**`check`** gets its sites' outcomes in the same way, and from there:
-- A site is covered in exactly the seconds of its contacts, and the constellation when any known site
-  is. With no `--min-contact`, the gaps and unknown time are those of `run`.
-- Each verdict follows the rule above, with the share that was read from `--min-covered`, and the
-  limit that was read for that site, or else `--max-gap`. Reading the options, and `max_gap_s` from
-  the site's row, is only tested.
-- With a share of 0, only the limit decides a verdict, and there's no `short` row. Raising the share
-  never makes a verdict better.
-- Rounding never makes a share contradict its verdict. The share that's shown is at least the required
-  one beside `meets`, and is less than it above a `short` row.
-- A `short` row has the fewest whole seconds more that would reach the required share.
-- `meets` and `fails` would stand whatever the unknown sites had seen. An `undecided` would be `fails`
-  if they had seen nothing, and `meets` if they had always had a satellite in view.
-- Covered, gap and unknown seconds add up to the span.
-- The report and the table are both written from those verdicts and seconds, so they agree.
-  src/check_wording.stet gives their text, byte for byte.
-- It exits with 0, 1 or 4 only when its output was written, and then by the rule above.
+**The gaps are exactly what the calculators found.** The sweep is planned with the sites, elements,
+span, time limit and window limit that were read, and each site's result comes from the calculator
+that was started for it. A known site is covered in just the seconds of the span that its calculator
+printed, and the rest are its gaps. Windows that overlap or touch are joined. The constellation has
+a gap just when every site is known to see nothing. Covered time, gaps and unknown time make up the
+span, with no overlap.
 
-**The warning about epochs** is due exactly when one is more than 30 days from the span, and has the
-right count and the first of the farthest. Reading the epochs, leaving it out with `--calculator` and
-writing its line are only tested.
+**A failed calculator never shows as a gap.** A site is known only if its calculator exited with 0
+in time, left no process running, and had all of its output read, which was nothing but windows and
+blank lines of at most 1,024 bytes each. An unknown site is unknown for the whole span, and has no
+gaps. That doesn't cover a helper whose crash its calculator hides by exiting with 0.
 
-These proofs are about sweeps that finish, and they trust what Stet's `children` reports of each
-calculator's output and ending. That has only the calculator's own exit code, so if it exits with 0
-after one of its workers has crashed, the lost windows count as gaps. It's proved that each calculator
-is started with the time limit, and set up to be killed along with its processes. The killing itself
-is only tested.
+**A healthy calculator isn't thrown away.** One that ends and prints in that way, in fewer lines
+than `--max-windows`, is always believed. Apart from its time limit, the sweep stops one only for a
+bad line, or for more lines than that. No site is given up for lack of files or processes while
+other calculators are running. Giving time back never brings a deadline forward, and none is given
+for a round of reading in which only that calculator had anything to report.
 
-**The built-in calculator** prints every pass that it finds, for each satellite. Its search ends,
-and a satellite's passes are sorted, apart and inside the span. Skipping ahead finds the same passes
-as trying every second, *provided that* no satellite rises or sinks faster than the rate that the
-calculator works out from its speed limit. That condition is only tested.
+**The report says what was found.** `run` lists just those gaps and that unknown time, under the right
+site, with their true lengths, counts and totals. It names the longest gap, and the first if several
+tie. `check`'s report and table are written from the same verdicts and seconds, so they agree. The
+text of all three is proved byte for byte, against src/wording.stet and src/check_wording.stet.
 
-## What's checked at run time
-Kepler's equation has to be solved within 50 steps. If it weren't, the calculator would crash and
-its site be unknown. The proof about skipping assumes that it's solved at every second. The hardest
-cases in the tests take 12 steps.
+**A verdict follows the rules above, and an unknown site can't make it wrong.** `check` counts just
+the contacts as covered, and judges by the limits and the share that were read. Without
+`--min-contact`, it judges the same gaps that `run` lists. `meets` and `fails` would stand whatever
+the unknown sites had seen. An `undecided` would be `fails` if they had seen nothing, and `meets` if
+they had always had a satellite in view.
+
+**A share never contradicts its verdict.** Though it's rounded, the share that's shown is at least the
+required one beside `meets`, and is less than it above a `short` row. That row has the fewest seconds
+that would make up the share. Raising the share never makes a verdict better, and at 0 only the limit
+decides, and there's no `short` row.
+
+**A script can go by the exit code.** It's 0, 1 or 4 only when the output was written, and then it
+follows the rules above.
+
+**The warnings are due when their rules say.** Just the right sites are picked as outside the span.
+The warning about epochs is due just when one is more than 30 days off, and has the right count and
+the first of the farthest.
+
+**No calculator's output can grow without bound in the sweep.** However much one prints, the sweep
+keeps at most twice `--max-windows` of its windows plus one, 1,024 bytes of an unfinished line, and
+500 bytes of its errors. Merging briefly takes more.
+
+**The built-in calculator misses no pass by skipping ahead,** provided that no satellite rises or
+sinks faster than the rate that it works out, which is only tested. It then finds the same passes as
+trying every second would. Its search ends, and it prints every pass that it finds. The proof assumes
+that Kepler's equation is solved within 50 steps, which is checked on every call. If it weren't, the
+calculator would crash and its site be unknown. The hardest cases in the tests take 12 steps.
 
 ## What's only tested
-- The orbits and elevations. The speed limit and the rate above are tried on generated orbits, sites
-  and years from the whole range that's allowed. test/orbit_model.py compares a whole report with a
-  separate model of the same physics, but nothing is compared with real tracking data.
-- Reading the options and the CSV files, with the refusals of repeated options and misspelled headings.
-- A calculator's arguments and their use by the built-in one, and that its input arrives.
-- test/verdict_model.py compares `check`, from its options and files to its output and log, with a
-  second-by-second model and with `run`.
-- Timing and killing the calculators, `--jobs`, and the log. test/real_processes.sh uses real calculators that
-  crash, hang, flood and try to escape, and test/leftover_processes.py ones that leave a process behind.
-  test/flood_timing.py runs healthy and slow ones beside floods of several kinds.
-  src/main.tests runs a sweep under simulated faults.
-- That a site can be known though its calculator prints `--max-windows` lines or more, if they merge
+- **The orbits and elevations** are compared with a separate model of the same physics, by
+  test/orbit_model.py, but never with real tracking data. The rate above is tried on generated orbits,
+  sites and years from the whole range that's allowed.
+- **Reading the options and the files** is tested, with each site's `max_gap_s`, the epochs, and the
+  refusals of repeated options and misspelled headings. It's proved only that there's at least one
+  site, and that no two have the same name. test/verdict_model.py compares `check`, from its options
+  and files to its output and log, with a second-by-second model and with `run`.
+- **Starting a calculator** is tested: that the right program is run, that it gets the site's
+  coordinates, the span and the elements, that the built-in one uses them, and that `--jobs` run at
+  once.
+- **Timing and killing a calculator** are tested with real ones, though it's proved that each is
+  started with its time limit, and set up to be killed along with its helpers. They crash, hang and
+  try to escape in test/real_processes.sh, and leave helpers behind in test/leftover_processes.py.
+  test/flood_timing.py checks that deadlines are really moved beside floods, and by enough.
+  src/end_to_end/model.tests runs a sweep under simulated faults.
+- **Writing the log** is tested, and so is leaving out the warning about epochs with `--calculator`.
+- **A calculator that prints `--max-windows` lines or more** is tested to be believed, if they merge
   into few enough windows as they arrive.
-- How a time is spelled. The proof of the report takes that from Stet's `time`, less the ".000".
-- Memory in bytes. test/flood_memory.py keeps three endless floods under 300 MB. The report is built in
-  memory, at about 125 bytes a gap, so 1,000 sites with 26,000 gaps each take over 3 GB. `check`
-  takes 2 GB for those even if it lists none. Nothing limits the memory that a calculator uses itself.
+- **How a time is spelled** is tested. The proof of the report takes it from Stet's library.
+- **Memory in bytes** is tested by test/flood_memory.py, which keeps three endless floods under 300 MB.
+  test/largest_answer.py runs a site that has 1,000,000 windows.
+
+To check all of this, run `stet prove --thorough` and then `stet test --thorough --scripts`.
